@@ -1,0 +1,269 @@
+// Reads a chart's text. README.md describes the language.
+import scan
+import ./chart { Chart, Condition, Span, State, Transition }
+import ./targets { Target }
+
+const blanks = ascii_set(" \t\r")
+const name_bytes = ascii_set_where(c => c is 'a'..='z' | 'A'..='Z' | '0'..='9' | '_')
+
+// Gives each different name the next number.
+type Names { numbers: Map<Text, Size> = Map() }
+
+fn Names.number(edit self, name: Str) -> Size {
+  next = @numbers.size
+  @numbers.get_or_insert(name, next)
+}
+
+// A state whose closing brace hasn't been read yet.
+type OpenState { state: Size, offset: Size, initial: (Text, Size)? = none }
+
+// A transition as it's written. Its target may be a state that comes later.
+type Draft {
+  line: Int,
+  source: Size,
+  event: Size,
+  condition: Condition,
+  target: (Target, Size)?,
+  actions: List<Size>,
+}
+
+type Parser {
+  input: scan.Scanner,
+  lines: scan.LineIndex,
+  states: List<State> = [],
+  open: List<OpenState> = [],
+  drafts: List<Draft> = [],
+  directory: targets.Directory = targets.Directory.new(),
+  events: Names = Names {},
+  guards: Names = Names {},
+  actions: Names = Names {},
+}
+
+// Fails with a scan.ParseError for the first mistake that it finds.
+pub fn parse(text: Str) -> Chart {
+  var parser = Parser { input: scan.new(text), lines: scan.LineIndex.new(text) }
+  parser.read_chart()
+  Chart {
+    states: parser.states,
+    transitions: parser.drafts.map(draft => parser.resolve(draft)),
+    events: parser.events.numbers.keys(),
+    guards: parser.guards.numbers.keys(),
+    actions: parser.actions.numbers.keys(),
+  }
+}
+
+// Skips blanks and a comment, but not a line break, and returns the offset of what follows.
+fn Parser.skip_blanks(edit self) -> Size {
+  @input.skip_while(blanks)
+  if @input.eat("#") { _ = @input.eat_until('\n') }
+  @input.offset()
+}
+
+fn Parser.eat(edit self, punctuation: Str) -> Bool {
+  _ = @skip_blanks()
+  @input.eat(punctuation)
+}
+
+fn Parser.skip_lines(edit self) {
+  while @eat("\n") {}
+}
+
+fn Parser.read_name(edit self, what: Str) -> Text {
+  start = @skip_blanks()
+  name = @input.eat_while(name_bytes)
+  if name.is_empty() or not name[0].is_letter() { fail @input.error_at(start, "expected {what}") }
+  name
+}
+
+fn Parser.read_chart(edit self) {
+  _ = @input.eat("\u{feff}")
+  @skip_lines()
+  start = @input.offset()
+  if @input.eat_while(name_bytes) != "chart" { fail @input.error_at(start, "expected `chart`") }
+
+  name = @read_name("the chart's name")
+  if not @eat("\{") { fail @input.error("expected `\{`") }
+  @open_state(name, start, is_parallel: false)
+
+  while copy @open.last() is some(innermost) {
+    if @eat("\n") or @eat(";") { continue }
+    if @input.is_at_end() {
+      unclosed = @states[innermost.state].name
+      fail @input.error_at(innermost.offset, "`{unclosed}` has no closing brace")
+    }
+
+    if @eat("}") { @close_state() } else { @read_item(innermost.state) }
+  }
+
+  @skip_lines()
+  if not @input.is_at_end() { fail @input.error("expected nothing after the chart") }
+}
+
+fn Parser.read_item(edit self, state: Size) {
+  start = @skip_blanks()
+  match @input.eat_while(name_bytes) {
+    "state" => return @read_state(state, is_parallel: false)
+    "parallel" => return @read_state(state, is_parallel: true)
+    "initial" => @read_initial()
+    "entry" => @states[state].on_entry += @read_actions()
+    "exit" => @states[state].on_exit += @read_actions()
+    "on" => @read_transition(state)
+    else => {
+      fail @input.error_at(
+        start,
+        "expected `state`, `parallel`, `initial`, `entry`, `exit` or `on`",
+      )
+    }
+  }
+
+  @expect_item_end()
+}
+
+fn Parser.expect_item_end(edit self) {
+  _ = @skip_blanks()
+  if @input.peek_byte() is some(next) and next is not '\n' | ';' | '}' {
+    fail @input.error("expected the end of the line")
+  }
+}
+
+fn Parser.read_state(edit self, parent: Size, is_parallel: Bool) {
+  start = @skip_blanks()
+  name = @read_name("a state's name")
+  if @directory.child(parent, name) is some(twin) {
+    fail @input.error_at(start, "there's already a state `{name}` on line {@states[twin].line}")
+  }
+
+  @open_state(name, start, is_parallel)
+  if not @eat("\{") {
+    @expect_item_end()
+    @close_state()
+  }
+}
+
+fn Parser.open_state(edit self, name: Str, offset: Size, is_parallel: Bool) {
+  state = @states.size
+  parent = @open.last()?.state
+  if parent is some(outer) {
+    @states[outer].children.push(state)
+    @directory.add(outer, name, state)
+  }
+
+  @open.push(OpenState { state, offset })
+  @states.push(State {
+    name,
+    line: @lines.line_at(offset),
+    kind: if is_parallel { :parallel } else { :simple },
+    span: Span { first: state, end: state + 1 },
+    parent,
+    children: [],
+    on_entry: [],
+    on_exit: [],
+  })
+}
+
+fn Parser.close_state(edit self) {
+  OpenState { state, offset, initial } = @open.pop() else panic("a state is open")
+  end = @states.size
+  edit closed = @states[state]
+  closed.span = Span { first: state, end }
+
+  if initial is some((name, at)) {
+    if closed.kind is :parallel {
+      fail @input.error_at(at, "a parallel state has no `initial`, since all its regions start")
+    }
+
+    child = @directory.child(state, name)
+      else fail @input.error_at(at, "`{name}` isn't a state directly inside `{closed.name}`")
+    closed.kind = :compound(child)
+  } else if closed.children.first() is some(first) {
+    if closed.kind is :simple { closed.kind = :compound(first) }
+  } else if closed.kind is :parallel or state == chart.root {
+    fail @input.error_at(offset, "`{closed.name}` needs a state inside it")
+  }
+}
+
+fn Parser.read_initial(edit self) {
+  start = @skip_blanks()
+  name = @read_name("a state's name")
+  edit innermost = @open[@open.size - 1]
+  if innermost.initial is not none { fail @input.error_at(start, "`initial` is given twice") }
+  innermost.initial = (name, start)
+}
+
+fn Parser.read_actions(edit self) -> List<Size> {
+  var actions = List<Size>()
+  loop {
+    name = @read_name("an action's name")
+    actions.push(@actions.number(name))
+    if not @eat(",") { return actions }
+    @skip_lines()
+  }
+}
+
+fn Parser.read_transition(edit self, source: Size) {
+  line = @lines.line_at(@input.offset())
+  name = @read_name("an event's name")
+  event = @events.number(name)
+  condition = if @eat("[") { @read_enclosed("]") } else { :all([]) }
+  target = if @eat("->") { some(@read_target()) } else { none }
+  actions: List<Size> = if @eat("/") { @read_actions() } else { [] }
+  @drafts.push(Draft { line, source, event, condition, target, actions })
+}
+
+fn Parser.read_target(edit self) -> (Target, Size) {
+  start = @skip_blanks()
+  var target = Target { is_from_top: @eat("."), names: [] }
+  loop {
+    target.names.push(@read_name("a state's name"))
+    if not @eat(".") { return (target, start) }
+  }
+}
+
+// Inside a condition, a line break is just a blank.
+fn Parser.eat_operator(edit self, operator: Str) -> Bool {
+  @skip_lines()
+  @input.eat_keyword(operator, name_bytes)
+}
+
+// Reads a condition and the bracket that closes it. `not` binds tightest, and `or` loosest.
+fn Parser.read_enclosed(edit self, bracket: Str) -> Condition {
+  var choices = List<Condition>()
+  while choices.is_empty() or @eat_operator("or") {
+    var factors = List<Condition>()
+    while factors.is_empty() or @eat_operator("and") { factors.push(@read_factor()) }
+    choices.push(:all(factors))
+  }
+
+  if not @eat(bracket) { fail @input.error("expected `and`, `or` or `{bracket}`") }
+  :one(choices)
+}
+
+fn Parser.read_factor(edit self) -> Condition {
+  if @eat_operator("not") { return :negated(@read_factor()) }
+  if @eat("(") { return @read_enclosed(")") }
+
+  start = @input.offset()
+  name = @read_name("a guard's name")
+  if name is "and" | "or" { fail @input.error_at(start, "expected a guard's name") }
+  :guard(@guards.number(name))
+}
+
+fn Parser.resolve(self, draft: Draft) -> Transition {
+  var route: chart.Route? = none
+  if draft.target is some((written, offset)) {
+    target = @directory.find(@states, draft.source, written) catch e {
+      fail @input.error_at(offset, e.message)
+    }
+
+    route = chart.route_between(@states, draft.source, target)
+  }
+
+  Transition {
+    line: draft.line,
+    source: @states[draft.source].span,
+    event: draft.event,
+    condition: draft.condition,
+    route,
+    actions: draft.actions,
+  }
+}

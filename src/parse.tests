@@ -1,0 +1,104 @@
+import tasks
+
+fn mistake(text: Str) -> Text {
+  _ = parse(text) catch e { return "{e.line}:{e.column}: {e.message}" }
+  "accepted"
+}
+
+const sample = `
+  # A lamp
+  chart lamp {
+    initial Off
+    parallel On {
+      entry a, b; exit c
+      entry a
+      on press [not x and (y or z)] -> Off / b,
+        d
+      state Left { state Off; state On { on tick } }
+      state Right
+    }
+    state Off
+  }
+  `
+
+test "states, names and transitions are numbered as they're written" {
+  lamp = parse(sample)
+  expect lamp.name() == "lamp"
+  expect lamp.states.map(state => state.name).join(" ") == "lamp On Left Off On Right Off"
+  expect lamp.states.map(state => state.span.end) == [7, 6, 5, 4, 5, 6, 7]
+  expect lamp.states.map(state => state.kind)[..4]
+    == [:compound(6), :parallel, :compound(3), :simple]
+  expect lamp.states[1].on_entry == [0, 1, 0] and lamp.states[1].on_exit == [2]
+  expect lamp.events == ["press", "tick"] and lamp.guards == ["x", "y", "z"]
+  expect lamp.transitions.map(transition => transition.line) == [7, 9]
+  expect lamp.transitions[0].actions == [1, 3] and lamp.transitions[1].route is none
+  expect chart.path_of(lamp.states, 4) == "On.Left.On"
+}
+
+test "CR LF and a byte-order mark change nothing" {
+  expect parse("\u{feff}" + sample.replace("\n", "\r\n")) == parse(sample)
+}
+
+test "events and actions may be named like keywords" {
+  named = parse("chart c \{ state A \{ on on [nothing or order] / exit } }")
+  expect named.events == ["on"]
+    and named.guards == ["nothing", "order"]
+    and named.actions == ["exit"]
+}
+
+fn target_from_fan_on(target: Str) -> Text {
+  text =
+    "chart c \{ state Off; parallel P \{ state Fan \{ state Off; state On \{ on e -> {target} } }"
+      + "\n state Lamp \{ state Off; state Dim; state Low }; state Pump \{ state Low } } }"
+  parsed = parse(text) catch e { return e.message }
+  chart.path_of(parsed.states, parsed.transitions[0].route?.target else panic("it has a target"))
+}
+
+expect target_from_fan_on("Off") == "P.Fan.Off"
+expect target_from_fan_on(".Off") == "Off"
+expect target_from_fan_on("Lamp.Off") == "P.Lamp.Off"
+expect target_from_fan_on("Dim") == "P.Lamp.Dim"
+expect target_from_fan_on(".Dim") == "there's no state `.Dim`"
+expect target_from_fan_on("c") == "there's no state `c`"
+expect target_from_fan_on("Low") == "`Low` could be `.P.Lamp.Low` or `.P.Pump.Low`"
+
+// Puts the lines in a chart that already has a state A. They start on line 2.
+fn mistake_in(lines: Str) -> Text { mistake("chart c \{ state A\n{lines}\n}") }
+
+expect mistake("") == "1:1: expected `chart`"
+expect mistake("chart \{}") == "1:7: expected the chart's name"
+expect mistake("chart c") == "1:8: expected `\{`"
+expect mistake("chart c \{}") == "1:1: `c` needs a state inside it"
+expect mistake("chart c \{\n state A \{") == "2:8: `A` has no closing brace"
+expect mistake_in("}") == "3:1: expected nothing after the chart"
+
+expect mistake_in("stat B")
+  == "2:1: expected `state`, `parallel`, `initial`, `entry`, `exit` or `on`"
+
+expect mistake_in("state A") == "2:7: there's already a state `A` on line 1"
+expect mistake_in("state 9lives") == "2:7: expected a state's name"
+expect mistake_in("state B state C") == "2:9: expected the end of the line"
+expect mistake_in("parallel P") == "2:10: `P` needs a state inside it"
+expect mistake_in("initial B") == "2:9: `B` isn't a state directly inside `c`"
+expect mistake_in("initial A; initial A") == "2:20: `initial` is given twice"
+
+expect mistake_in("parallel P \{ initial B; state B }")
+  == "2:22: a parallel state has no `initial`, since all its regions start"
+
+expect mistake_in("entry") == "2:6: expected an action's name"
+expect mistake_in("on -> A") == "2:4: expected an event's name"
+expect mistake_in("on e -> B") == "2:9: there's no state `B`"
+expect mistake_in("on e [] -> A") == "2:7: expected a guard's name"
+expect mistake_in("on e [a and or]") == "2:13: expected a guard's name"
+expect mistake_in("on e [(a] -> A") == "2:9: expected `and`, `or` or `)`"
+expect mistake_in("on e / a -> A") == "2:10: expected the end of the line"
+
+test "a damaged chart is read or refused, and never hangs or crashes" (position: u16, byte: u8?) {
+  var input = copy sample.bytes
+  index = Int(position) % input.size
+  if byte is some(new_byte) { input[index] = new_byte } else { input.truncate(index) }
+  _ = tasks.isolated(
+    limits: tasks.Limits { cpu: :total(1s), memory: 1 << 28 },
+    () => mistake(input.utf8_lossy()),
+  )
+}
