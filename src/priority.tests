@@ -1,0 +1,65 @@
+import ./parse
+
+// Each transition has an action that names it.
+const regions = `
+  chart c {
+    on e / top
+    parallel P {
+      on e -> Q / p
+      state A {
+        state A1 { on e -> A2 / a1; on e / a1_stays; on e -> Q / a1_leaves }
+        on e / a
+        state A2
+      }
+      state B {
+        on e / b
+        state B1 { on e -> B1 / b1; on e / b1_stays; on e -> Q / b1_leaves }
+      }
+    }
+    state Q
+  }
+  `
+
+fn taken_of(enabled: Str) -> Text {
+  source = parse.parse(regions)
+  names = source.transitions.map(transition => source.actions[transition.actions[0]])
+  candidates = enabled.words().map(word => Size(names.find(word) else panic("a known name")))
+
+  var choice = Choice {}
+  for candidate in in_turn(source.transitions, candidates) {
+    choice.offer(source.transitions, candidate)
+  }
+
+  choice.taken.map(transition => names[transition]).join(" ")
+}
+
+test "an inner state outranks every state around it" {
+  expect taken_of("") == ""
+  expect taken_of("top") == "top"
+  expect taken_of("top p") == "p"
+  expect taken_of("top p a a1") == "a1"
+  expect taken_of("top p b1_stays") == "b1_stays"
+}
+
+test "a state takes the first of its enabled transitions" {
+  expect taken_of("a1 a1_stays a1_leaves") == "a1"
+  expect taken_of("a1_stays a1_leaves") == "a1_stays"
+}
+
+test "each region reacts for itself" {
+  expect taken_of("a1 b1") == "a1 b1"
+  expect taken_of("a1 b") == "a1 b"
+  expect taken_of("a b1") == "a b1"
+}
+
+test "the earlier region wins a clash, and a transition with no target never clashes" {
+  expect taken_of("a1 b1_leaves") == "a1"
+  expect taken_of("a1_leaves b1") == "a1_leaves"
+  expect taken_of("a1_leaves b1_leaves") == "a1_leaves"
+  expect taken_of("a1_stays b1_leaves") == "a1_stays b1_leaves"
+  expect taken_of("a1_leaves b1_stays") == "a1_leaves b1_stays"
+}
+
+test "a transition that loses a clash still outranks its parent's" {
+  expect taken_of("a1 b b1_leaves") == "a1"
+}
