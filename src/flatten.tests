@@ -1,0 +1,52 @@
+import ./model
+import ./parse
+
+fn outcome_of(flat: Machine, source: Chart, top: Size, answers: model.Answers) -> Outcome {
+  match flat.diagrams.nodes[top] {
+    :leaf(outcome) => outcome
+    :test(test) => {
+      branch = if answers.has(source.guards[test.guard]) { test.yes } else { test.no }
+      outcome_of(flat, source, branch, answers)
+    }
+  }
+}
+
+test "every reachable combination is found once, and reacts as the model does" (seed: u32) {
+  expected = model.random_model(seed)
+  reachable = expected.reachable()
+  source = parse.parse(expected.text())
+  Flattened { machine: flat, combinations } = flatten(source)
+  names = combinations.map(active => {
+    innermost = active.filter(state => source.states[state].kind is :simple)
+    innermost.map(state => source.states[state].name).sorted()
+  })
+
+  expect names.sorted() == reachable.keys().sorted()
+  expect names[0] == expected.innermost(expected.start().active)
+  expect flat.start_actions.map(action => source.actions[action]) == expected.start().actions
+
+  for state, row in flat.reactions {
+    for event, top in row {
+      for answers in model.all_answers() {
+        run = expected.react(reachable[names[state]], source.events[event], answers)
+        outcome = outcome_of(flat, source, top, answers)
+        expect flat.sequences[outcome.sequence].map(action => source.actions[action]) == run.actions
+        expect names[outcome.next] == expected.innermost(run.active)
+      }
+    }
+  }
+}
+
+// Forty regions, where `#` in each one's transition stands for its number.
+fn regions_with(transition: Str) -> Flattened {
+  regions = List.filled_by(40, number => {
+    "state R{number} \{ state A \{ {transition.replace("#", "{number}")} }; state B }"
+  })
+
+  flatten(parse.parse("chart c \{ parallel P \{ {regions.join("\n")} }; state Failed }"))
+}
+
+test "many regions are cheap when few of their combinations can happen" {
+  expect regions_with("on tick [ready] -> B / act#").combinations.size == 2
+  expect regions_with("on tick [fault#] -> Failed / act#").combinations.size == 2
+}

@@ -1,0 +1,15 @@
+// A flat state machine, which has no nesting left. It starts in state 0.
+import ./diagram { Diagrams }
+
+// `sequence` is a position in the machine's `sequences`.
+pub data Outcome { sequence: Size, next: Size }
+
+// The position of the empty sequence in every machine.
+pub const no_actions = 0
+
+pub data Machine {
+  start_actions: List<Size>,
+  sequences: List<List<Size>>,  // Each different sequence of actions is here once.
+  diagrams: Diagrams<Outcome>,
+  reactions: List<List<Size>>,  // A diagram for each state, and in it for each event.
+}

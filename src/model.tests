@@ -1,0 +1,223 @@
+// Random charts, and a slow interpreter for them that's written from README.md. It shares nothing
+// with the generator, and must stay that way.
+import random
+
+pub const events: List<Text> = ["e", "f", "g"]
+pub const guards: List<Text> = ["a", "b", "c"]
+
+// The guards that answer true.
+pub type Answers = List<Text>
+
+pub fn all_answers() -> List<Answers> {
+  [[], ["a"], ["b"], ["c"], ["a", "b"], ["a", "c"], ["b", "c"], ["a", "b", "c"]]
+}
+
+const conditions: List<Text> = [
+  "",
+  "",
+  "",
+  "[a]",
+  "[b]",
+  "[not a]",
+  "[b and a]",
+  "[c or a]",
+  "[a and not (b or c)]",
+  "[not c or a and b]",
+  "[b and not b]",
+]
+
+fn holds(condition: Str, answers: Answers) -> Bool {
+  (a, b, c) = (answers.has("a"), answers.has("b"), answers.has("c"))
+  match condition {
+    "" => true
+    "[a]" => a
+    "[b]" => b
+    "[not a]" => not a
+    "[b and a]" => b and a
+    "[c or a]" => c or a
+    "[a and not (b or c)]" => a and not (b or c)
+    "[not c or a and b]" => (not c) or (a and b)
+    "[b and not b]" => false
+    else => panic("an unknown condition")
+  }
+}
+
+type Rule { from: Int, event: Text, condition: Text, to: Int?, actions: List<Text> }
+
+type Mode {
+  parent: Int?,
+  children: List<Int> = [],
+  is_parallel: Bool = false,
+  initial: Int = 0,  // A position in `children`.
+  entry: List<Text>,
+  exit: List<Text>,
+  rules: List<Rule> = [],
+}
+
+// Mode n is named Sn. The numbers have nothing to do with the order in the text.
+pub type Model { modes: List<Mode> }
+
+// In a loud chart everything has an action of its own, so any wrong order shows. A quiet one has
+// few, so that many of its states can be merged.
+fn some_actions(edit rng: random.Rng, is_loud: Bool, name: Str) -> List<Text> {
+  if is_loud { [name] } else if rng.below(7) == 0 { ["beep"] } else { [] }
+}
+
+pub fn random_model(seed: Int) -> Model {
+  var rng = random.new(seed), modes = List<Mode>()
+  is_loud = rng.below(2) == 0
+  size = 2 + rng.below(15)
+  for number in 0..size {
+    parent = if number == 0 { none } else { some(rng.below(number * 2 / 3 + 1)) }
+    if parent is some(outer) { modes[outer].children.push(number) }
+    entry = some_actions(edit rng, is_loud, "in{number}")
+    modes.push(Mode { parent, entry, exit: some_actions(edit rng, is_loud, "out{number}") })
+  }
+
+  for number in 0..size {
+    if not modes[number].children.is_empty() {
+      modes[number].is_parallel = number > 0 and rng.below(5) < 2
+      modes[number].initial = rng.below(modes[number].children.size)
+    }
+
+    for position in 0..rng.below(4) {
+      to = match (rng.below(5), modes[number].parent) {
+        (0, _) => none
+        (1 | 2, some(parent)) => rng.choice(modes[parent].children)
+        else => some(1 + rng.below(size - 1))
+      }
+
+      modes[number].rules.push(Rule {
+        from: number,
+        event: events[rng.below(events.size)],
+        condition: conditions[rng.below(conditions.size)],
+        to,
+        actions: some_actions(edit rng, is_loud, "do{number}_{position}"),
+      })
+    }
+  }
+
+  Model { modes }
+}
+
+pub fn Model.text(self, number: Int = 0) -> Text {
+  mode = @modes[number]
+  keyword = if number == 0 { "chart" } else if mode.is_parallel { "parallel" } else { "state" }
+  var text = "{keyword} S{number} \{\n"
+  for action in mode.entry { text += "entry {action}\n" }
+  for action in mode.exit { text += "exit {action}\n" }
+  if mode.initial > 0 and not mode.is_parallel {
+    text += "initial S{mode.children[mode.initial]}\n"
+  }
+
+  for child in mode.children { text += @text(child) }
+  for rule in mode.rules {
+    text += "on {rule.event} {rule.condition}"
+    if rule.to is some(to) { text += " -> S{to}" }
+    for action in rule.actions { text += " / {action}" }
+    text += "\n"
+  }
+
+  text + "}\n"
+}
+
+pub data Run { active: Set<Int> = Set(), actions: List<Text> = [] }
+
+// The names of the active states that have no children, sorted.
+pub fn Model.innermost(self, active: Set<Int>) -> List<Text> {
+  active.keys().filter(mode => @modes[mode].children.is_empty()).map(mode => "S{mode}").sorted()
+}
+
+fn Model.is_within(self, inner: Int, outer: Int) -> Bool {
+  inner == outer or (@modes[inner].parent is some(parent) and @is_within(parent, outer))
+}
+
+fn Model.enter(self, edit run: Run, number: Int, target: Int) {
+  mode = @modes[number]
+  run.active.add(number)
+  run.actions += mode.entry
+  for position, child in mode.children {
+    is_on_the_way = mode.children.any(each_child => @is_within(target, each_child))
+    is_chosen = if is_on_the_way { @is_within(target, child) } else { position == mode.initial }
+    if mode.is_parallel or is_chosen { @enter(edit run, child, target) }
+  }
+}
+
+fn Model.exit(self, edit run: Run, number: Int) {
+  for child in reverse @modes[number].children {
+    if run.active.has(child) { @exit(edit run, child) }
+  }
+
+  run.actions += @modes[number].exit
+  _ = run.active.swap_remove(number)
+}
+
+pub fn Model.start(self) -> Run {
+  var run = Run {}
+  @enter(edit run, 0, 0)
+  run
+}
+
+// A state is only asked if nothing inside it has an enabled transition.
+fn Model.ask(self, number: Int, active: Set<Int>, event: Str, answers: Answers) -> List<Rule> {
+  var inner = List<Rule>()
+  for child in @modes[number].children {
+    if active.has(child) { inner += @ask(child, active, event, answers) }
+  }
+
+  if not inner.is_empty() { return inner }
+  enabled =
+    @modes[number].rules.filter(rule => rule.event == event and holds(rule.condition, answers))
+  copy enabled.first_items(1)
+}
+
+// The outermost state that a transition between `side` and `other` crosses, on `side`'s side.
+fn Model.crossed(self, side: Int, other: Int) -> Int {
+  if @is_within(other, side) { return side }
+
+  parent = @modes[side].parent else panic("everything is within the root")
+  is_enough = @is_within(other, parent) and parent != other and not @modes[parent].is_parallel
+  if is_enough { side } else { @crossed(parent, other) }
+}
+
+fn Model.exited_by(self, rule: Rule, active: Set<Int>) -> List<Int> {
+  to = rule.to else return []
+  active.keys().filter(mode => @is_within(mode, @crossed(rule.from, to)))
+}
+
+pub fn Model.react(self, active: Set<Int>, event: Str, answers: Answers) -> Run {
+  var taken = List<Rule>(), exited = List<Int>()
+  for rule in @ask(0, active, event, answers) {
+    exits = @exited_by(rule, active)
+    if exits.any(mode => exited.has(mode)) { continue }
+    exited += exits
+    taken.push(rule)
+  }
+
+  var run = Run { active }
+  for rule in reverse taken {
+    if rule.to is some(to) { @exit(edit run, @crossed(rule.from, to)) }
+  }
+
+  for rule in taken { run.actions += rule.actions }
+  for rule in taken {
+    if rule.to is some(to) { @enter(edit run, @crossed(to, rule.from), to) }
+  }
+
+  run
+}
+
+// Every reachable set of active states, by its innermost states. The first is the start.
+pub fn Model.reachable(self) -> Map<List<Text>, Set<Int>> {
+  var found = Map<List<Text>, Set<Int>>(), pending: List<Set<Int>> = [@start().active]
+  while pending.pop() is some(active) {
+    if found.has(@innermost(active)) { continue }
+
+    found[@innermost(active)] = active
+    for event in events {
+      for answers in all_answers() { pending.push(@react(active, event, answers).active) }
+    }
+  }
+
+  found
+}
