@@ -106,6 +106,23 @@ pub fn Diagrams.add_changed<T: Key + Copy + Owned, U: Key + Copy>(
   copies[diagram]
 }
 
+// Like `add_changed`, for a whole store. Returns what each of its nodes became.
+pub fn Diagrams.add_all_changed<T: Key + Copy + Owned, U: Key + Copy>(
+  edit self,
+  from: Diagrams<U>,
+  change: fn(U) -> T,
+) -> List<Size> {
+  var copies = List<Size>()
+  for node in from.nodes {
+    copies.push(match node {
+      :leaf(value) => @leaf(change(value))
+      :test(test) => @test(test.guard, copies[test.yes], copies[test.no])
+    })
+  }
+
+  copies
+}
+
 // Lists a diagram's nodes once each, with a test after its branches, and the `yes` side first.
 pub fn Diagrams.nodes_of(self, diagram: Size) -> List<Size> {
   var listed = Set<Size>(), pending: List<Size> = [diagram]

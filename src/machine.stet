@@ -4,6 +4,10 @@ import ./diagram { Diagrams }
 // `sequence` is a position in the machine's `sequences`.
 pub data Outcome { sequence: Size, next: Size }
 
+pub fn Outcome.renumbered(self, numbers: [Size]) -> Outcome {
+  Outcome { sequence: @sequence, next: numbers[@next] }
+}
+
 // The position of the empty sequence in every machine.
 pub const no_actions = 0
 

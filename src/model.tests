@@ -54,50 +54,61 @@ type Mode {
   rules: List<Rule> = [],
 }
 
-// Mode n is named Sn. The numbers have nothing to do with the order in the text.
+// Mode n is named Sn.
 pub type Model { modes: List<Mode> }
 
 // In a loud chart everything has an action of its own, so any wrong order shows. A quiet one has
 // few, so that many of its states can be merged.
-fn some_actions(edit rng: random.Rng, is_loud: Bool, name: Str) -> List<Text> {
-  if is_loud { [name] } else if rng.below(7) == 0 { ["beep"] } else { [] }
+type Author { rng: random.Rng, is_loud: Bool, modes: List<Mode> = [] }
+
+fn Author.actions(edit self, name: Str) -> List<Text> {
+  if @is_loud { [name] } else if @rng.below(20) == 0 { ["beep"] } else { [] }
+}
+
+fn Author.add_mode(edit self, parent: Int?, depth: Int) -> Int {
+  number = @modes.size
+  entry = @actions("in{number}")
+  exit = @actions("out{number}")
+  @modes.push(Mode { parent, entry, exit })
+  is_region = parent is some(outer) and @modes[outer].is_parallel
+  if depth > 0 and (number > 18 or @rng.below(6) < (if is_region { 1 } else { depth + 1 })) {
+    return number
+  }
+
+  @modes[number].is_parallel = depth > 0 and @rng.below(5) < (if is_region { 1 } else { 4 })
+  count = 2 + @rng.below(2)
+  @modes[number].initial = @rng.below(count)
+  for _ in 0..count {
+    child = @add_mode(number, depth + 1)
+    @modes[number].children.push(child)
+  }
+
+  number
+}
+
+// Most transitions go to a sibling, since too many long ones keep restarting the regions.
+fn Author.add_rule(edit self, from: Int) {
+  to = match (@rng.below(8), @modes[from].parent) {
+    (0, _) => none
+    (1..=5, some(parent)) => @rng.choice(@modes[parent].children)
+    else => some(1 + @rng.below(@modes.size - 1))
+  }
+
+  event = events[@rng.below(events.size)]
+  condition = conditions[@rng.below(conditions.size)]
+  actions = @actions("do{from}_{@modes[from].rules.size}")
+  @modes[from].rules.push(Rule { from, event, condition, to, actions })
 }
 
 pub fn random_model(seed: Int) -> Model {
-  var rng = random.new(seed), modes = List<Mode>()
-  is_loud = rng.below(2) == 0
-  size = 2 + rng.below(15)
-  for number in 0..size {
-    parent = if number == 0 { none } else { some(rng.below(number * 2 / 3 + 1)) }
-    if parent is some(outer) { modes[outer].children.push(number) }
-    entry = some_actions(edit rng, is_loud, "in{number}")
-    modes.push(Mode { parent, entry, exit: some_actions(edit rng, is_loud, "out{number}") })
+  var author = Author { rng: random.new(seed), is_loud: seed % 2 == 0 }
+  _ = author.add_mode(none, 0)
+  for from in 0..author.modes.size {
+    fewest = if author.modes[from].children.is_empty() { 2 } else { 0 }
+    for _ in 0..fewest + author.rng.below(3) { author.add_rule(from) }
   }
 
-  for number in 0..size {
-    if not modes[number].children.is_empty() {
-      modes[number].is_parallel = number > 0 and rng.below(5) < 2
-      modes[number].initial = rng.below(modes[number].children.size)
-    }
-
-    for position in 0..rng.below(4) {
-      to = match (rng.below(5), modes[number].parent) {
-        (0, _) => none
-        (1 | 2, some(parent)) => rng.choice(modes[parent].children)
-        else => some(1 + rng.below(size - 1))
-      }
-
-      modes[number].rules.push(Rule {
-        from: number,
-        event: events[rng.below(events.size)],
-        condition: conditions[rng.below(conditions.size)],
-        to,
-        actions: some_actions(edit rng, is_loud, "do{number}_{position}"),
-      })
-    }
-  }
-
-  Model { modes }
+  Model { modes: author.modes }
 }
 
 pub fn Model.text(self, number: Int = 0) -> Text {

@@ -1,0 +1,91 @@
+import ./flatten
+import ./model
+import ./parse
+
+fn numbers_of(states: Str) -> List<Size> {
+  merge(flatten.flatten(parse.parse("chart c \{ {states} }")).machine).state_of
+}
+
+// Whether A and B are merged, given their transitions.
+fn are_merged(a: Str, b: Str) -> Bool {
+  numbers = numbers_of(
+    "state Start \{ on x -> A; on y -> B }; state A \{ {a} }; state B \{ {b} }"
+      + "; state Ring \{ on e / ring }; state Knock \{ on e / knock }"
+  )
+
+  numbers[1] == numbers[2]
+}
+
+test "states are merged however their equivalent transitions are spelled" {
+  expect are_merged("on e [g] -> Ring / p", "on e [g] -> Ring / p")
+  expect are_merged("on e [not (g or h)] / p", "on e [not h and not g] / p")
+  expect are_merged("on e [g] / p; on e / q", "on e [not g] / q; on e / p")
+  expect are_merged("on e [g] / p; on e [not g] / p", "on e / p")
+  expect are_merged("exit p; on e -> Ring / q", "on e -> Ring / p, q")
+  expect are_merged("on e -> B / p", "on e -> A / p")
+  expect are_merged("on e [g and not g] -> Ring", "")
+}
+
+test "states stay apart if a guard, an action, a destination or an event differs" {
+  expect not are_merged("on e [g] / p", "on e [h] / p")
+  expect not are_merged("on e [g] / p", "on e / p")
+  expect not are_merged("on e [g] / p; on e [h] / q", "on e [h] / q; on e [g] / p")
+  expect not are_merged("on e / p, q", "on e / q, p")
+  expect not are_merged("on e / p, p", "on e / p")
+  expect not are_merged("on e -> Ring", "on e -> Knock")
+  expect not are_merged("on e / p", "on f / p")
+}
+
+test "a difference that's far away keeps states apart, and a repeated pattern is folded" {
+  ring = List.filled_by(600, at => {
+    "state S{at} \{ on e -> S{(at + 1) % 600} {if at % 200 == 199 { "/ p" } else { "" }} }"
+  })
+
+  expect numbers_of(ring.join("\n")) == List.filled_by(600, at => Size(at % 200))
+}
+
+// Crosses out the pairs of combinations that the model can tell apart, until no more can be.
+fn alike_pairs(expected: model.Model) -> Set<(List<Text>, List<Text>)> {
+  var runs = Map<List<Text>, List<(List<Text>, List<Text>)>>()
+  for names, active in expected.reachable() {
+    for event in model.events {
+      for answers in model.all_answers() {
+        run = expected.react(active, event, answers)
+        runs.get_or_insert(names, []).push((run.actions, expected.innermost(run.active)))
+      }
+    }
+  }
+
+  var alike = Set.of(runs.keys().flat_map(a => runs.keys().map(b => (a, b))))
+  loop {
+    before = copy alike
+    for (a, b) in before {
+      for at, (actions, next) in runs[a] {
+        (other_actions, other_next) = runs[b][at]
+        if actions != other_actions or not before.has((next, other_next)) {
+          _ = alike.swap_remove((a, b))
+        }
+      }
+    }
+
+    if alike.size == before.size { return alike }
+  }
+}
+
+test "combinations are merged exactly when the model can't tell them apart" (seed: u32) {
+  expected = model.random_model(seed)
+  source = parse.parse(expected.text())
+  flat = flatten.flatten(source)
+  state_of = merge(flat.machine).state_of
+  names = flat.combinations.map(active => {
+    innermost = active.filter(state => source.states[state].kind is :simple)
+    innermost.map(state => source.states[state].name).sorted()
+  })
+
+  alike = alike_pairs(expected)
+  for a, a_names in names {
+    for b, b_names in names {
+      expect (state_of[a] == state_of[b]) == alike.has((a_names, b_names))
+    }
+  }
+}
