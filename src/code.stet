@@ -1,0 +1,77 @@
+// Writes a machine in the output language, which is a small subset of C.
+//
+// Every name starts with the chart's and a word for its kind, so none can be a keyword, and a
+// guard, an action and an event may share a name.
+import ./chart { Chart }
+import ./layout { Statement }
+import ./machine { Machine }
+
+pub fn code_for(source: Chart, flat: Machine) -> Text {
+  name = source.name()
+  var code = "#include <stdbool.h>\n"
+  if not source.guards.is_empty() {
+    code += "\n// Guards, which you define. They must have no side effects.\n"
+    for guard in source.guards { code += "bool {name}_if_{guard}(void);\n" }
+  }
+
+  if not source.actions.is_empty() {
+    code += "\n// Actions, which you define. They must not call the functions below.\n"
+    for action in source.actions { code += "void {name}_do_{action}(void);\n" }
+  }
+
+  code += "\n{state_type(flat.reactions.size)} {name}_state;\n"
+  code += "\n// Call this once, before any event.\nvoid {name}_start(void) \{\n"
+  for action in flat.start_actions { code += "  {name}_do_{source.actions[action]}();\n" }
+  code += "  {name}_state = 0;\n}\n"
+
+  for event in 0..source.events.size { add_event(edit code, source, flat, event) }
+  code
+}
+
+// The smallest type that holds every state's number on any C compiler.
+table state_type(states: Size) -> Str {
+  0..=256      => "unsigned char"
+  257..=65_536 => "unsigned short"
+  else         => "unsigned long"
+}
+
+fn add_event(edit code: Text, source: Chart, flat: Machine, event: Size) {
+  // States with the same statements share them, and those that ignore the event have no case.
+  var cases = Map<List<Statement>, List<Size>>()
+  for state in 0..flat.reactions.size {
+    statements = layout.statements_for(flat, state, event)
+    if statements is not [:finish] { cases.get_or_insert(statements, []).push(state) }
+  }
+
+  code += "\nvoid {source.name()}_on_{source.events[event]}(void) \{\n"
+  if not cases.is_empty() {
+    code += "  switch ({source.name()}_state) \{\n"
+    for statements, states in cases { add_case(edit code, source, states, statements) }
+    code += "  }\n"
+  }
+
+  code += "}\n"
+}
+
+fn add_case(edit code: Text, source: Chart, states: [Size], statements: [Statement]) {
+  name = source.name()
+  for state in states { code += "  case {state}:\n" }
+
+  var depth = 2
+  for statement in statements {
+    if statement is :end_if { depth -= 1 }
+    code += "  ".repeat(if statement is :label(_) { 1 } else { depth })
+    code += match statement {
+      :call(action) => "{name}_do_{source.actions[action]}();\n"
+      :set_state(state) => "{name}_state = {state};\n"
+      :finish => "return;\n"
+      :begin_if(guard, true) => "if ({name}_if_{source.guards[guard]}()) \{\n"
+      :begin_if(guard, false) => "if (!{name}_if_{source.guards[guard]}()) \{\n"
+      :end_if => "}\n"
+      :jump(label) => "goto case_{states[0]}_{label};\n"
+      :label(label) => "case_{states[0]}_{label}:\n"
+    }
+
+    if statement is :begin_if(_, _) { depth += 1 }
+  }
+}

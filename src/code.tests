@@ -1,0 +1,56 @@
+import ./device
+import ./flatten
+import ./merge
+import ./model
+import ./parse
+
+fn generated(text: Str) -> Text {
+  source = parse.parse(text)
+  code_for(source, merge.merge(flatten.flatten(source).machine).machine)
+}
+
+test "the code does what the model does, for any series of events" (
+  seed: u32,
+  series: List<(u8, u8)>,
+) {
+  expected = model.random_model(seed)
+  text = expected.text()
+  running = device.load(generated(text), "S0")
+  var call = running.call("start", -1, []), run = expected.start()
+  expect call.actions == run.actions
+  for (event_choice, answers_choice) in series {
+    event = model.events[Int(event_choice) % model.events.size]
+    if not text.contains("on {event}") { continue }
+
+    answers = model.all_answers()[answers_choice % 8]
+    call = running.call("on_{event}", call.state, answers)
+    run = expected.react(run.active, event, answers)
+    expect call.actions == run.actions
+    expect Set.of(call.asked).size == call.asked.size
+  }
+}
+
+// The statements of a chart with one state and one event.
+fn body(transitions: Str) -> Text {
+  lines = generated("chart c \{ state A \{ {transitions} } }").lines().map(line => "{line.trim()}")
+  first = lines.find("case 0:") else return ""
+  lines[first + 1..lines.size - 2].join(" ").replace("c_if_", "").replace("c_do_", "")
+}
+
+expect body("on e") == ""
+expect body("on e [a or not a] / p") == "p(); return;"
+expect body("on e [a and b] / p; on e / q") == `if (a()) { if (b()) { p(); return; } } q(); return;`
+expect body("on e [a or b] / p") == `if (!a()) { if (!b()) { return; } } p(); return;`
+
+expect body("on e [a and b or c] / p")
+  == `if (a()) { if (b()) { goto case_0_1; } } if (!c()) { return; } case_0_1: p(); return;`
+
+test "the code grows in step with a long list of guarded transitions" {
+  transitions = List.filled_by(50, n => "on e [a{n} and b{n}] / p{n}").join(";")
+  expect body(transitions).count("if (") == 100
+}
+
+test "the state's type is the smallest that holds its numbers" {
+  expect state_type(256) == "unsigned char" and state_type(257) == "unsigned short"
+  expect state_type(65_536) == "unsigned short" and state_type(65_537) == "unsigned long"
+}

@@ -1,0 +1,56 @@
+// Runs generated code from its text, a line at a time, as a device would. It panics on any line
+// that the output language doesn't have.
+
+pub data Device { lines: List<Text>, prefix: Text }
+
+pub data Call { state: Int, actions: List<Text> = [], asked: List<Text> = [] }
+
+pub fn load(code: Str, chart_name: Str) -> Device {
+  Device { lines: code.lines().map(line => "{line.trim()}"), prefix: "{chart_name}_" }
+}
+
+fn between(line: Str, before: Str, after: Str) -> Str? {
+  (try line.strip_prefix(before)).strip_suffix(after)
+}
+
+// The position of the brace that closes the one on the line `at`.
+fn Device.block_end(self, at: Int) -> Int {
+  var end = at, depth = 1
+  while depth > 0 {
+    end += 1
+    if @lines[end].ends_with("\{") { depth += 1 }
+    if @lines[end] == "}" { depth -= 1 }
+  }
+
+  end
+}
+
+// `function` is such as "start" or "on_press", and `true_guards` are the guards that say yes.
+pub fn Device.call(self, function: Str, state: Int, true_guards: [Text]) -> Call {
+  first = @lines.find("void {@prefix}{function}(void) \{") else panic("no function {function}")
+  end = @block_end(first)
+  var call = Call { state }, at = first + 1
+  while at < end and @lines[at] != "return;" {
+    line = @lines[at]
+    if line == "switch ({@prefix}state) \{" {
+      at += @lines[at..end].find("case {state}:") else break
+    } else if between(line, "{@prefix}do_", "();") is some(action) {
+      call.actions.push(action)
+    } else if between(line, "{@prefix}state = ", ";") is some(number) {
+      call.state = number.to_int() else panic("a bad number")
+    } else if between(line.replace("!", ""), "if ({@prefix}if_", "()) \{") is some(guard) {
+      if not call.actions.is_empty() { panic("a guard is asked after an action") }
+      call.asked.push(guard)
+      if true_guards.has(guard) == line.contains("!") { at = @block_end(at) }
+    } else if between(line, "goto ", ";") is some(label) {
+      if @lines[first..end].count(other => other == "{label}:") != 1 { panic("a bad label") }
+      at += @lines[at..end].find("{label}:") else panic("a jump backward")
+    } else if line != "}" and between(line, "case", ":") is none {
+      panic("an unknown statement: {line}")
+    }
+
+    at += 1
+  }
+
+  call
+}
