@@ -1,0 +1,71 @@
+import ./device
+import ./model
+
+// Reads the table at the top of the code: each combination's number, by its innermost states.
+fn read_table(output: Str, chart_text: Str) -> Map<List<Text>, Int> {
+  chart_lines = chart_text.lines()
+  var numbers = Map<List<Text>, Int>()
+  for row in output.lines()[3..] {
+    if row.is_empty() { break }
+
+    (number, some(active)) = row.trim_prefix("//").trim().cut(' ') else panic("a bad row")
+    var names = List<Text>()
+    for member in active.split(',') {
+      (path, some(line)) = member.trim().trim_suffix(")").cut_text(" (") else panic("no line")
+      name = path.split('.').last() else panic("no name")
+      expect chart_lines[(line.to_int() else panic("a bad line")) - 1] == "state {name} \{"
+      names.push(name)
+    }
+
+    expect not numbers.has(names.sorted())
+    numbers[names.sorted()] = number.to_int() else panic("a bad number")
+  }
+
+  numbers
+}
+
+test "from every row of the table, the code acts as the model and ends at the right row" (
+  seed: u32,
+) {
+  expected = model.random_model(seed)
+  text = expected.text()
+  output = generate(text, :code_and_table)
+  numbers = read_table(output, text)
+  reachable = expected.reachable()
+  expect numbers.keys().sorted() == reachable.keys().sorted()
+
+  running = device.load(output, "S0")
+  expect running.call("start", -1, []).state == numbers[expected.innermost(expected.start().active)]
+  for event in model.events.filter(event => text.contains("on {event}")) {
+    for names, active in reachable {
+      for answers in model.all_answers() {
+        run = expected.react(active, event, answers)
+        call = running.call("on_{event}", numbers[names], answers)
+        expect call.actions == run.actions
+        expect call.state == numbers[expected.innermost(run.active)]
+      }
+    }
+  }
+}
+
+test "a merged state has a row for each of its combinations" {
+  text = `
+    chart c {
+      parallel P {
+        state Lamp { state Off { on press -> On / light }; state On { on press -> Off } }
+        state Idle {
+          state A { on tick -> B }
+          state B
+        }
+      }
+    }
+    `
+
+  expect generate(text, :table_only).lines() == [
+    "State  Active in the chart (line)",
+    "    0  P.Lamp.Off (3), P.Idle.A (5)",
+    "    0  P.Lamp.Off (3), P.Idle.B (6)",
+    "    1  P.Lamp.On (3), P.Idle.A (5)",
+    "    1  P.Lamp.On (3), P.Idle.B (6)",
+  ]
+}
