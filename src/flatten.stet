@@ -5,8 +5,11 @@ import ./machine { Machine, Outcome }
 import ./priority { Choice }
 import ./step { Combination }
 
-// The machine has one state for each combination.
-pub data Flattened { machine: Machine, combinations: List<Combination> }
+pub data Flattened {
+  machine: Machine,
+  combinations: List<Combination>,  // One for each of the machine's states.
+  is_taken: List<Bool>,             // Whether each of the chart's transitions is ever taken.
+}
 
 // Numbers lists in the order in which they're first seen.
 type Numbering { lists: List<List<Size>> = [], numbers: Map<List<Size>, Size> = Map() }
@@ -58,6 +61,7 @@ pub fn flatten(source: Chart) -> Flattened {
 
   var decisions = Decisions { diagrams: diagram.new(), by_candidates: Map() }
   var diagrams = diagram.new<Outcome>(), reactions = List<List<Size>>()
+  var is_taken = List.filled(source.transitions.size, false)
   while reactions.size < combinations.lists.size {
     state = reactions.size
     active = copy combinations.lists[state]
@@ -73,6 +77,7 @@ pub fn flatten(source: Chart) -> Flattened {
 
       decision = decisions.decide(source, candidates)
       row[event] = diagrams.add_changed(decisions.diagrams, decision, taken => {
+        for number in taken { is_taken[number] = true }
         made = step.step(source, active, taken)
         Outcome { sequence: sequences.number(made.actions), next: combinations.number(made.next) }
       })
@@ -89,5 +94,6 @@ pub fn flatten(source: Chart) -> Flattened {
       reactions,
     },
     combinations: combinations.lists,
+    is_taken,
   }
 }

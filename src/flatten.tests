@@ -15,7 +15,7 @@ test "every reachable combination is found once, and reacts as the model does" (
   expected = model.random_model(seed)
   reachable = expected.reachable()
   source = parse.parse(expected.text())
-  Flattened { machine: flat, combinations } = flatten(source)
+  Flattened { machine: flat, combinations, .. } = flatten(source)
   names = combinations.map(active => {
     innermost = active.filter(state => source.states[state].kind is :simple)
     innermost.map(state => source.states[state].name).sorted()

@@ -4,20 +4,28 @@ import ./flatten
 import ./merge
 import ./parse
 import ./state_table
+import ./unused { Warning }
 
 pub type Product = code_and_table | table_only
+pub data Output { text: Text, warnings: List<Warning> }
 
 // Fails with a scan.ParseError if the chart has a mistake.
-pub fn generate(text: Str, product: Product) -> Text {
-  source = parse.parse(text)
+pub fn generate(chart_text: Str, product: Product) -> Output {
+  source = parse.parse(chart_text)
   flat = flatten.flatten(source)
   merged = merge.merge(flat.machine)
   rows = state_table.rows(source, flat.combinations, merged.state_of)
-  if product is :table_only { return rows.join("\n") + "\n" }
+  text = match product {
+    :table_only => rows.join("\n") + "\n"
+    :code_and_table => heading(source.name(), rows) + code.code_for(source, merged.machine)
+  }
 
-  // The table is part of the code's own file, so the two can't get out of step.
-  var output =
-    "// Generated by flatchart. Edit the chart `{source.name()}`, and not this file.\n//\n"
-  for row in rows { output += "// {row}\n" }
-  output + "\n" + code.code_for(source, merged.machine)
+  Output { text, warnings: unused.warnings(source, flat) }
+}
+
+// The table is part of the code's own file, so the two can't get out of step.
+fn heading(chart_name: Str, rows: [Text]) -> Text {
+  var text = "// Generated by flatchart. Edit the chart `{chart_name}`, and not this file.\n//\n"
+  for row in rows { text += "// {row}\n" }
+  text + "\n"
 }

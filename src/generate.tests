@@ -29,7 +29,7 @@ test "from every row of the table, the code acts as the model and ends at the ri
 ) {
   expected = model.random_model(seed)
   text = expected.text()
-  output = generate(text, :code_and_table)
+  output = generate(text, :code_and_table).text
   numbers = read_table(output, text)
   reachable = expected.reachable()
   expect numbers.keys().sorted() == reachable.keys().sorted()
@@ -61,7 +61,7 @@ test "a merged state has a row for each of its combinations" {
     }
     `
 
-  expect generate(text, :table_only).lines() == [
+  expect generate(text, :table_only).text.lines() == [
     "State  Active in the chart (line)",
     "    0  P.Lamp.Off (3), P.Idle.A (5)",
     "    0  P.Lamp.Off (3), P.Idle.B (6)",

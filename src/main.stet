@@ -50,9 +50,13 @@ fn run(options: Options) {
     fail Failure.bad_chart("{chart_name(options)}:{e.line}:{e.column}: error: {e.message}")
   }
 
+  for warning in output.warnings {
+    io.print_error("{chart_name(options)}:{warning.line}: warning: {warning.message}")
+  }
+
   {
     if would_overwrite_chart(options) { fail Failure.bad_input("flatchart: --out is the chart") }
-    io.save_or_print(options.out?.path(), add => add(output))
+    io.save_or_print(options.out?.path(), add => add(output.text))
   } catch io.Error(e) {
     fail Failure.write_failed("flatchart: can't write the output: {e}")
   }

@@ -52,6 +52,15 @@ test "a chart with a mistake is refused with its line, and nothing is written" w
   })
 }
 
+test "a warning goes to standard error, and doesn't stop the output" with scenarios {
+  with_tool(() => {
+    expect run_command("- --table", input: "chart c \{ state A\n state B }") == CommandResult {
+      stdout: "State  Active in the chart (line)\n    0  A (1)\n",
+      stderr: "<stdin>:2: warning: `B` is never entered\n",
+    }
+  })
+}
+
 test "a byte that isn't UTF-8 is only allowed in a comment" with scenarios {
   with_tool(() => {
     write_file("comment", concat(["chart c \{ state A } # 90", [0xb0]]))
