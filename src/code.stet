@@ -3,7 +3,7 @@
 // Every name starts with the chart's and a word for its kind, so none can be a keyword, and a
 // guard, an action and an event may share a name.
 import ./chart { Chart }
-import ./layout { Statement }
+import ./layout { Check, Statement }
 import ./machine { Machine }
 
 pub fn code_for(source: Chart, flat: Machine) -> Text {
@@ -65,13 +65,16 @@ fn add_case(edit code: Text, source: Chart, states: [Size], statements: [Stateme
       :call(action) => "{name}_do_{source.actions[action]}();\n"
       :set_state(state) => "{name}_state = {state};\n"
       :finish => "return;\n"
-      :begin_if(guard, true) => "if ({name}_if_{source.guards[guard]}()) \{\n"
-      :begin_if(guard, false) => "if (!{name}_if_{source.guards[guard]}()) \{\n"
+      :begin_if(checks) => "if ({checks.map(check => check_text(source, check)).join(" && ")}) \{\n"
       :end_if => "}\n"
       :jump(label) => "goto case_{states[0]}_{label};\n"
       :label(label) => "case_{states[0]}_{label}:\n"
     }
 
-    if statement is :begin_if(_, _) { depth += 1 }
+    if statement is :begin_if(_) { depth += 1 }
   }
+}
+
+fn check_text(source: Chart, check: Check) -> Text {
+  "{if check.answer { "" } else { "!" }}{source.name()}_if_{source.guards[check.guard]}()"
 }

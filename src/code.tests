@@ -39,15 +39,22 @@ fn body(transitions: Str) -> Text {
 
 expect body("on e") == ""
 expect body("on e [a or not a] / p") == "p(); return;"
-expect body("on e [a and b] / p; on e / q") == `if (a()) { if (b()) { p(); return; } } q(); return;`
-expect body("on e [a or b] / p") == `if (!a()) { if (!b()) { return; } } p(); return;`
+expect body("on e [a and b] / p; on e / q") == `if (a() && b()) { p(); return; } q(); return;`
+expect body("on e [a or b] / p") == `if (!a() && !b()) { return; } p(); return;`
 
 expect body("on e [a and b or c] / p")
-  == `if (a()) { if (b()) { goto case_0_1; } } if (!c()) { return; } case_0_1: p(); return;`
+  == `if (a() && b()) { goto case_0_1; } if (!c()) { return; } case_0_1: p(); return;`
 
 test "the code grows in step with a long list of guarded transitions" {
   transitions = List.filled_by(50, n => "on e [a{n} and b{n}] / p{n}").join(";")
-  expect body(transitions).count("if (") == 100
+  expect body(transitions).count("if (") == 50
+  expect body(transitions).count("()") == 150
+}
+
+test "a long `and` isn't nested, which would make its indentation grow as a square" {
+  guards = List.filled_by(1000, n => "g{n}")
+  expect body("on e [{guards.join(" and ")}] / p")
+    == "if ({guards.join("() && ")}()) \{ p(); return; } return;"
 }
 
 test "the state's type is the smallest that holds its numbers" {

@@ -25,6 +25,17 @@ fn Device.block_end(self, at: Int) -> Int {
   end
 }
 
+fn Device.holds(self, condition: Str, true_guards: [Text], edit call: Call) -> Bool {
+  if not call.actions.is_empty() { panic("a guard is asked after an action") }
+  for check in condition.split_text(" && ") {
+    guard = between(check.trim_prefix("!"), "{@prefix}if_", "()") else panic("a bad check")
+    call.asked.push(guard)
+    if true_guards.has(guard) == check.starts_with("!") { return false }
+  }
+
+  true
+}
+
 // `function` is such as "start" or "on_press", and `true_guards` are the guards that say yes.
 pub fn Device.call(self, function: Str, state: Int, true_guards: [Text]) -> Call {
   first = @lines.find("void {@prefix}{function}(void) \{") else panic("no function {function}")
@@ -38,10 +49,8 @@ pub fn Device.call(self, function: Str, state: Int, true_guards: [Text]) -> Call
       call.actions.push(action)
     } else if between(line, "{@prefix}state = ", ";") is some(number) {
       call.state = number.to_int() else panic("a bad number")
-    } else if between(line.replace("!", ""), "if ({@prefix}if_", "()) \{") is some(guard) {
-      if not call.actions.is_empty() { panic("a guard is asked after an action") }
-      call.asked.push(guard)
-      if true_guards.has(guard) == line.contains("!") { at = @block_end(at) }
+    } else if between(line, "if (", ") \{") is some(condition) {
+      if not @holds(condition, true_guards, edit call) { at = @block_end(at) }
     } else if between(line, "goto ", ";") is some(label) {
       if @lines[first..end].count(other => other == "{label}:") != 1 { panic("a bad label") }
       at += @lines[at..end].find("{label}:") else panic("a jump backward")

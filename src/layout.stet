@@ -3,13 +3,16 @@
 // A node that several tests lead to is written just once, after them, and is reached by falling
 // through or by a jump forward. Copying it into each branch would double the code for every
 // transition with a guard such as `a and b`.
+import ./diagram { Test }
 import ./machine { Machine, Outcome }
+
+pub data Check { guard: Size, answer: Bool }
 
 pub type Statement =
   | call(action: Size)
   | set_state(Size)
   | finish
-  | begin_if(guard: Size, answer: Bool)
+  | begin_if(List<Check>)  // The checks are made in order, until one fails.
   | end_if
   | jump(label: Size)
   | label(Size)
@@ -60,25 +63,36 @@ fn Writer.write_node(edit self, flat: Machine, node: Size, following: Size?) {
       if outcome.next != @state { @statements.push(:set_state(outcome.next)) }
       @statements.push(:finish)
     }
-    :test(test) if test.no == following => @write_if(flat, test.guard, true, test.yes, following)
-    :test(test) if test.yes == following => @write_if(flat, test.guard, false, test.no, following)
     :test(test) => {
-      @write_if(flat, test.guard, true, test.yes, none)
-      @write_branch(flat, test.no, following)
+      if sole_branch(test, following) is some((answer, branch)) {
+        @write_if(flat, Check { guard: test.guard, answer }, branch, following)
+      } else {
+        @write_if(flat, Check { guard: test.guard, answer: true }, test.yes, none)
+        @write_branch(flat, test.no, following)
+      }
     }
   }
 }
 
-fn Writer.write_if(
-  edit self,
-  flat: Machine,
-  guard: Size,
-  answer: Bool,
-  node: Size,
-  following: Size?,
-) {
-  @statements.push(:begin_if(guard, answer))
-  @write_branch(flat, node, following)
+// If one of a test's branches can fall through, returns the other and the answer that leads to it.
+fn sole_branch(test: Test, following: Size?) -> (Bool, Size)? {
+  if test.no == following { return (true, test.yes) }
+  if test.yes == following { return (false, test.no) }
+  none
+}
+
+// An `if` that would hold nothing but another is joined with it.
+fn Writer.write_if(edit self, flat: Machine, first: Check, node: Size, following: Size?) {
+  var checks: List<Check> = [first], body = node
+  while not @labels.has(body) {
+    :test(test) = flat.diagrams.nodes[body] else break
+    (answer, branch) = sole_branch(test, following) else break
+    checks.push(Check { guard: test.guard, answer })
+    body = branch
+  }
+
+  @statements.push(:begin_if(checks))
+  @write_branch(flat, body, following)
   @statements.push(:end_if)
 }
 
