@@ -33,3 +33,47 @@ fn clash(a: Transition, b: Transition) -> Bool {
     and b.route is some(second)
     and (first.leaves.covers(second.leaves) or second.leaves.covers(first.leaves))
 }
+
+spec fn is_inner(inner: Transition, outer: Transition) -> Bool {
+  outer.source.first < inner.source.first and inner.source.end <= outer.source.end
+}
+
+// The transitions that are taken when it's known which are enabled. flatten.stet makes these same
+// calls for all answers of the guards at once, and this is where they're proved.
+pub fn choose(transitions: [Transition], candidates: [Size], enabled: Set<Size>) -> List<Size> {
+  claim every taken in result { candidates.has(taken) and enabled.has(taken) }
+
+  // An inner state's enabled transition always takes priority over its parent's.
+  claim every taken in result {
+    every other in candidates {
+      if enabled.has(other) { not is_inner(transitions[other], transitions[taken]) }
+    }
+  }
+
+  // An event isn't lost while a transition is enabled for it.
+  claim every candidate in candidates {
+    if enabled.has(candidate) { result.size > 0 }
+  }
+
+  var choice = Choice {}
+  turns = in_turn(transitions, candidates)
+  for at, candidate in turns {
+    invariant every taken in choice.taken { candidates.has(taken) and enabled.has(taken) }
+    invariant every done in turns[..at] {
+      if enabled.has(done) {
+        transitions[done].source.first < choice.silenced_below and choice.taken.size > 0
+      }
+    }
+
+    invariant choice.silenced_below == 0 or choice.taken.size > 0
+    invariant every taken in choice.taken {
+      every other in turns {
+        if enabled.has(other) { not is_inner(transitions[other], transitions[taken]) }
+      }
+    }
+
+    if enabled.has(candidate) { choice.offer(transitions, candidate) }
+  }
+
+  choice.taken
+}

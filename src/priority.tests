@@ -23,14 +23,9 @@ const regions = `
 fn taken_of(enabled: Str) -> Text {
   source = parse.parse(regions)
   names = source.transitions.map(transition => source.actions[transition.actions[0]])
-  candidates = enabled.words().map(word => Size(names.find(word) else panic("a known name")))
-
-  var choice = Choice {}
-  for candidate in in_turn(source.transitions, candidates) {
-    choice.offer(source.transitions, candidate)
-  }
-
-  choice.taken.map(transition => names[transition]).join(" ")
+  numbers = enabled.words().map(word => Size(names.find(word) else panic("a known name")))
+  candidates = List.filled_by(names.size, number => Size(number))
+  choose(source.transitions, candidates, Set.of(numbers)).map(taken => names[taken]).join(" ")
 }
 
 test "an inner state outranks every state around it" {

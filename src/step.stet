@@ -13,25 +13,49 @@ pub fn start(source: Chart) -> Step {
   Step { actions: entries.flat_map(state => source.states[state].on_entry), next: entries }
 }
 
-// All the exits come first, then the transitions' own actions, and then all the entries.
 pub fn step(source: Chart, active: [Size], taken: [Size]) -> Step {
-  routes = taken.filter_map(transition => source.transitions[transition].route)
-  exits = exit_order(active, routes)
+  // All the exits come first, then the transitions' own actions, and then all the entries.
+  claim result.actions
+    == exit_order(source.states, active, routes_of(source, taken))
+        .flat_map(state => source.states[state].on_exit)
+      + taken.flat_map(transition => source.transitions[transition].actions)
+      + entry_order(source.states, routes_of(source, taken))
+        .flat_map(state => source.states[state].on_entry)
+
+  routes = routes_of(source, taken)
+  exits = exit_order(source.states, active, routes)
   entries = entry_order(source.states, routes)
 
-  var actions = List<Size>()
-  for state in exits { actions.extend(source.states[state].on_exit) }
-  for transition in taken { actions.extend(source.transitions[transition].actions) }
-  for state in entries { actions.extend(source.states[state].on_entry) }
+  actions = exits.flat_map(state => source.states[state].on_exit)
+    + taken.flat_map(transition => source.transitions[transition].actions)
+    + entries.flat_map(state => source.states[state].on_entry)
 
   var next = active.filter(state => not is_left(state, routes)) + entries
   next.sort()
   Step { actions, next }
 }
 
+fn routes_of(source: Chart, taken: [Size]) -> List<Route> {
+  taken.filter_map(transition => source.transitions[transition].route)
+}
+
+spec fn is_inside(states: [State], inner: Int, outer: Int) -> Bool {
+  states.get(outer) is some(around) and outer < inner < around.span.end
+}
+
 fn is_left(state: Size, routes: [Route]) -> Bool { routes.any(route => route.leaves.has(state)) }
 
-fn exit_order(active: [Size], routes: [Route]) -> List<Size> {
+fn exit_order(states: [State], active: [Size], routes: [Route]) -> List<Size> {
+  // Just the active states that are left exit, and none does so before a state inside it.
+  claim every state in result { active.has(state) and is_left(state, routes) }
+  claim every state in active {
+    if is_left(state, routes) { result.has(state) }
+  }
+
+  claim every later in 0..result.size {
+    every earlier in 0..later { not is_inside(states, result[later], result[earlier]) }
+  }
+
   var exits = active.filter(state => is_left(state, routes))
   exits.sort()
   exits.reverse()
@@ -39,6 +63,11 @@ fn exit_order(active: [Size], routes: [Route]) -> List<Size> {
 }
 
 fn entry_order(states: [State], routes: [Route]) -> List<Size> {
+  // No state is entered before a state around it.
+  claim every later in 0..result.size {
+    every earlier in 0..later { not is_inside(states, result[earlier], result[later]) }
+  }
+
   var entries = routes.flat_map(route => entered_by(states, route))
   entries.sort()
   entries
