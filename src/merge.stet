@@ -1,5 +1,6 @@
 // Makes one state of all the states that behave identically.
 import ./diagram
+import ./equivalence
 import ./machine { Machine, Outcome }
 import ./partition
 
@@ -7,6 +8,16 @@ import ./partition
 pub data Merged { machine: Machine, state_of: List<Size> }
 
 pub fn merge(original: Machine) -> Merged {
+  // Each state runs the same actions as the one that it became, whatever happens from then on.
+  claim every state in 0..original.reactions.size {
+    every inputs: [equivalence.Input] {
+      equivalence.actions_from(result.machine, result.state_of[state], inputs)
+        == equivalence.actions_from(original, state, inputs)
+    }
+  }
+
+  claim result.state_of[0] == 0 and result.machine.start_actions == original.start_actions
+
   state_of = partition.equivalent_states(original)
   var diagrams = diagram.new<Outcome>(), reactions = List<List<Size>>()
   node_of = diagrams.add_all_changed(original.diagrams, outcome => outcome.renumbered(state_of))
@@ -14,13 +25,25 @@ pub fn merge(original: Machine) -> Merged {
     if state_of[state] == reactions.size { reactions.push(row.map(top => node_of[top])) }
   }
 
-  Merged {
-    machine: Machine {
-      start_actions: original.start_actions,
-      sequences: original.sequences,
-      diagrams,
-      reactions,
-    },
-    state_of,
+  merged = Machine {
+    start_actions: original.start_actions,
+    sequences: original.sequences,
+    diagrams,
+    reactions,
   }
+
+  if state_of[0] != 0 or not equivalence.is_faithful(original, merged, state_of, node_of) {
+    panic("states that behave differently were merged")
+  }
+
+  prove every state in 0..original.reactions.size {
+    every inputs: [equivalence.Input] {
+      equivalence.actions_from(merged, state_of[state], inputs)
+        == equivalence.actions_from(original, state, inputs)
+    }
+  } by {
+    equivalence.same_actions(original, merged, state_of, node_of, state, inputs)
+  }
+
+  Merged { machine: merged, state_of }
 }
