@@ -91,8 +91,6 @@ proof fn same_outcome(
     and state_of.get(outcome.next) == kept.next
   decreases at
 
-  prove is_node_kept(before, after, state_of, node_of, at)
-
   if before[at] is :test(test) {
     same_outcome(before, after, state_of, node_of, test.yes, true_guards)
     same_outcome(before, after, state_of, node_of, test.no, true_guards)

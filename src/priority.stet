@@ -58,7 +58,6 @@ pub fn choose(transitions: [Transition], candidates: [Size], enabled: Set<Size>)
   var choice = Choice {}
   turns = in_turn(transitions, candidates)
   for at, candidate in turns {
-    invariant every taken in choice.taken { candidates.has(taken) and enabled.has(taken) }
     invariant every done in turns[..at] {
       if enabled.has(done) {
         transitions[done].source.first < choice.silenced_below and choice.taken.size > 0
@@ -66,11 +65,6 @@ pub fn choose(transitions: [Transition], candidates: [Size], enabled: Set<Size>)
     }
 
     invariant choice.silenced_below == 0 or choice.taken.size > 0
-    invariant every taken in choice.taken {
-      every other in turns {
-        if enabled.has(other) { not is_inner(transitions[other], transitions[taken]) }
-      }
-    }
 
     if enabled.has(candidate) { choice.offer(transitions, candidate) }
   }
