@@ -20,3 +20,16 @@ SPEC.md is silent on these. Each line says what the program does today.
 5. The table lists every reachable combination of states once, under the number that the generated
    code holds while the chart is in it.
 6. A chart with a mistake is refused with its line, and no code is written.
+
+## Other rules
+- Guards are taken to be independent. A combination counts as reachable if any answers lead to it.
+- Equivalence goes by meaning: `[not (a or b)]` matches `[not b and not a]`, and an exit action
+  matches a transition's action of the same name.
+- State 0 is the start. The same chart always gets the same numbers, but an edit may change them.
+- The state variable is the smallest unsigned type that fits, and is set after the actions have run.
+- The chart itself may have transitions, which apply in every state, and entry actions, which run
+  at the start. It's never exited, so exit actions of its own never run.
+- Sibling states need different names. `entry` and `exit` may be repeated, and add up.
+- A line may be broken after a comma or inside a condition. `not` binds tightest, and `or` loosest.
+- Only the first mistake in a chart is reported. Warnings don't change the exit code.
+- The file that `--out` names is replaced whole or not at all, and may not be the chart.
