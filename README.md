@@ -78,7 +78,8 @@ then `lamp_on_EVENT()` for each event.
 - One event must finish before the next starts, so queue any that come from an action or an interrupt.
 
 Regions multiply. Sixteen independent two-state regions make 65,536 states, which takes about 2 s
-and 600 MB, and each further region doubles that. There's no limit but memory.
+and 600 MB, and each further region doubles that. The only limits are memory, and the stack
+for a condition that's nested more than 100,000 deep.
 
 ## What's proved, and what's tested
 
