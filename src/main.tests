@@ -41,6 +41,107 @@ test "--table writes just the table" with scenarios {
   })
 }
 
+fn expect_code(chart_text: Str, code: [u8]) {
+  with_tool(() => {
+    expected = code.utf8() else panic("it's text")
+    expect run_command("-", input: chart_text) == CommandResult { stdout: expected }
+  })
+}
+
+const pump_code: [u8] = embed "../test/pump.expected"
+
+test "a transition on the chart runs neither its entry nor its exit actions" with scenarios {
+  text = `
+    chart pump {
+      entry init_hardware
+      exit power_down
+      state Idle { on go -> Running }
+      state Running { entry motor_on; exit motor_off }
+      state Fault { entry alarm }
+      on jam -> Fault / log_jam
+    }
+    `
+
+  expect_code(text, pump_code)
+}
+
+const fan_code: [u8] = embed "../test/fan.expected"
+
+test "a transition on the chart exits and enters the active top-level state again" with scenarios {
+  text = `
+    chart fan {
+      entry boot
+      exit halt
+      parallel On {
+        entry wake; exit sleep
+        state Motor {
+          state Slow { entry slow_in; exit slow_out }
+          state Fast { entry fast_in; exit fast_out }
+        }
+        state Lamp { entry lamp_in; exit lamp_out }
+      }
+      on boost [hot] -> Fast / note
+    }
+    `
+
+  expect_code(text, fan_code)
+}
+
+const oven_code: [u8] = embed "../test/oven.expected"
+
+test "a transition on the chart yields to an inner one, and may have no target" with scenarios {
+  text = `
+    chart oven {
+      entry boot
+      exit halt
+      state Bake { exit heat_off; on stop [busy] / refuse }
+      state Rest { entry vent }
+      on stop -> Rest
+      on ping / pong
+    }
+    `
+
+  expect_code(text, oven_code)
+}
+
+const radio_code: [u8] = embed "../test/radio.expected"
+
+test "a state's transition to its child exits that state, but the chart's doesn't" with scenarios {
+  text = `
+    chart radio {
+      entry boot
+      exit halt
+      state On {
+        entry wake; exit sleep
+        state Scan { entry seek }
+        on retune -> Scan
+      }
+      on reset -> On / clear
+    }
+    `
+
+  expect_code(text, radio_code)
+}
+
+test "a state that spells out the chart's transition is merged with one that doesn't"
+    with scenarios {
+  text = `
+    chart door {
+      entry boot
+      state Shut { on push -> Ajar / creak; on pull -> Wide }
+      state Ajar { on reset -> Shut / click }
+      state Wide
+      on reset -> Shut / click
+    }
+    `
+
+  with_tool(() => {
+    rows = "    0  Shut (3)\n    1  Ajar (4)\n    1  Wide (5)\n"
+    expect run_command("- --table", input: text)
+      == CommandResult { stdout: "State  Active in the chart (line)\n{rows}" }
+  })
+}
+
 test "a chart with a mistake is refused with its line, and nothing is written" with scenarios {
   with_tool(() => {
     refusal = CommandResult { exit_code: 1, stderr: "bad:2:21: error: there's no state `B`\n" }
