@@ -6,6 +6,9 @@
 
 pub const root = 0
 
+// Any state but the chart itself, which is entered once, at the start, and is never exited.
+pub type Substate = Size where it != root
+
 // The numbers of a state and of everything inside it. `first` is the state itself.
 pub data Span { first: Size, end: Size } where first < end
 
@@ -16,8 +19,8 @@ pub fn Span.covers(self, other: Span) -> Bool { @first <= other.first and other.
 
 pub type Kind =
   | simple
-  | compound(initial: Size)  // One child is active at a time.
-  | parallel                 // Every child is a region, and all of them are active together.
+  | compound(initial: Substate)  // One child is active at a time.
+  | parallel                     // Every child is a region, and all of them are active together.
 
 pub data State {
   name: Text,
@@ -25,7 +28,7 @@ pub data State {
   kind: Kind,
   span: Span,
   parent: Size?,
-  children: List<Size>,
+  children: List<Substate>,
   on_entry: List<Size>,
   on_exit: List<Size>,
 }
@@ -34,7 +37,7 @@ pub data State {
 pub type Condition = guard(Size) | negated(Condition) | all(List<Condition>) | one(List<Condition>)
 
 // Where a transition goes, and the outermost states that it exits and enters on the way.
-pub data Route { target: Size, leaves: Span, enters: Size }
+pub data Route { target: Size, leaves: Span, enters: Substate } where not leaves.has(root)
 
 pub data Transition {
   line: Int,
@@ -67,7 +70,7 @@ pub fn path_of(states: [State], state: Size) -> Text {
 }
 
 // The child of `outer` that is `inner` or has it inside.
-pub fn child_toward(states: [State], outer: Size, inner: Size) -> Size {
+pub fn child_toward(states: [State], outer: Size, inner: Size) -> Substate {
   require outer < inner and states[outer].span.has(inner)
 
   children = states[outer].children

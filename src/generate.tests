@@ -48,6 +48,24 @@ test "from every row of the table, the code acts as the model and ends at the ri
   }
 }
 
+// This doesn't ask the model what should happen, so it holds even if the two share a mistake.
+test "the chart's own entry actions run only at the start, and its exit actions never" (seed: u32) {
+  text = model.random_model(seed).text().replace("chart S0 \{", "chart S0 \{ entry boot; exit halt")
+  output = generate(text, :code_and_table).text
+  running = device.load(output, "S0")
+  started = running.call("start", -1, []).actions
+  expect started.count(action => action == "boot") == 1 and not started.has("halt")
+
+  for event in model.events.filter(event => text.contains("on {event}")) {
+    for _, state in read_table(output, text) {
+      for answers in model.all_answers() {
+        actions = running.call("on_{event}", state, answers).actions
+        expect not actions.has("boot") and not actions.has("halt")
+      }
+    }
+  }
+}
+
 test "a merged state has a row for each of its combinations" {
   text = `
     chart c {

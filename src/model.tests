@@ -191,9 +191,21 @@ fn Model.crossed(self, side: Int, other: Int) -> Int {
   if is_enough { side } else { @crossed(parent, other) }
 }
 
+// A transition on the chart itself exits every active state, but not the chart.
+fn Model.outermost_exited(self, from: Int, to: Int, active: Set<Int>) -> Int {
+  if from != 0 { return @crossed(from, to) }
+  @modes[0].children.first_where(top => active.has(top)) else panic("a state is active")
+}
+
+// It then enters the states down to its target.
+fn Model.outermost_entered(self, from: Int, to: Int) -> Int {
+  if from != 0 { return @crossed(to, from) }
+  @modes[0].children.first_where(top => @is_within(to, top)) else panic("a target is a state")
+}
+
 fn Model.exited_by(self, rule: Rule, active: Set<Int>) -> List<Int> {
   to = rule.to else return []
-  active.keys().filter(mode => @is_within(mode, @crossed(rule.from, to)))
+  active.keys().filter(mode => @is_within(mode, @outermost_exited(rule.from, to, active)))
 }
 
 pub fn Model.react(self, active: Set<Int>, event: Str, answers: Answers) -> Run {
@@ -207,12 +219,12 @@ pub fn Model.react(self, active: Set<Int>, event: Str, answers: Answers) -> Run 
 
   var run = Run { active }
   for rule in reverse taken {
-    if rule.to is some(to) { @exit(edit run, @crossed(rule.from, to)) }
+    if rule.to is some(to) { @exit(edit run, @outermost_exited(rule.from, to, active)) }
   }
 
   for rule in taken { run.actions += rule.actions }
   for rule in taken {
-    if rule.to is some(to) { @enter(edit run, @crossed(to, rule.from), to) }
+    if rule.to is some(to) { @enter(edit run, @outermost_entered(rule.from, to), to) }
   }
 
   run

@@ -1,6 +1,6 @@
 // What taking some transitions does to a combination of states: which states exit and enter, and
 // in what order the actions run.
-import ./chart { Chart, Route, State }
+import ./chart { Chart, Route, State, Substate }
 
 // The active states, parents included, in rising order.
 pub type Combination = List<Size>
@@ -8,8 +8,11 @@ pub type Combination = List<Size>
 pub data Step { actions: List<Size>, next: Combination }
 
 pub fn start(source: Chart) -> Step {
-  route = Route { target: chart.root, leaves: source.states[chart.root].span, enters: chart.root }
-  entries = entry_order(source.states, [route])
+  claim is_outside_in(source.states, result.next)
+
+  :compound(initial) = source.states[chart.root].kind else panic("a chart has a state inside it")
+  route = Route { target: initial, leaves: source.states[initial].span, enters: initial }
+  entries: List<Size> = [chart.root] + entry_order(source.states, [route])
   Step { actions: entries.flat_map(state => source.states[state].on_entry), next: entries }
 }
 
@@ -43,6 +46,13 @@ spec fn is_inside(states: [State], inner: Int, outer: Int) -> Bool {
   states.get(outer) is some(around) and outer < inner < around.span.end
 }
 
+// No state comes before a state around it.
+spec fn is_outside_in(states: [State], entries: [Size]) -> Bool {
+  every later in 0..entries.size {
+    every earlier in 0..later { not is_inside(states, entries[earlier], entries[later]) }
+  }
+}
+
 fn is_left(state: Size, routes: [Route]) -> Bool { routes.any(route => route.leaves.has(state)) }
 
 fn exit_order(states: [State], active: [Size], routes: [Route]) -> List<Size> {
@@ -56,6 +66,9 @@ fn exit_order(states: [State], active: [Size], routes: [Route]) -> List<Size> {
     every earlier in 0..later { not is_inside(states, result[later], result[earlier]) }
   }
 
+  // No transition runs the chart's own exit actions.
+  claim not result.has(chart.root)
+
   var exits = active.filter(state => is_left(state, routes))
   exits.sort()
   exits.reverse()
@@ -63,10 +76,10 @@ fn exit_order(states: [State], active: [Size], routes: [Route]) -> List<Size> {
 }
 
 fn entry_order(states: [State], routes: [Route]) -> List<Size> {
-  // No state is entered before a state around it.
-  claim every later in 0..result.size {
-    every earlier in 0..later { not is_inside(states, result[earlier], result[later]) }
-  }
+  claim is_outside_in(states, result)
+
+  // No transition runs the chart's own entry actions.
+  claim not result.has(chart.root)
 
   var entries = routes.flat_map(route => entered_by(states, route))
   entries.sort()
@@ -75,7 +88,7 @@ fn entry_order(states: [State], routes: [Route]) -> List<Size> {
 
 // The states on the way to the target, and the initial states of everything else that's entered.
 fn entered_by(states: [State], route: Route) -> List<Size> {
-  var entered = List<Size>(), pending: List<Size> = [route.enters]
+  var entered = List<Size>(), pending: List<Substate> = [route.enters]
   while pending.pop() is some(state) {
     entered.push(state)
     match states[state].kind {
