@@ -9,12 +9,13 @@ pub const root = 0
 // Any state but the chart itself, which is entered once, at the start, and is never exited.
 pub type Substate = Size where it != root
 
-// The numbers of a state and of everything inside it. `first` is the state itself.
+// The numbers of a state and of everything inside it. `first` is the state itself. What a Route
+// leaves may also be several siblings, with everything inside them.
 pub data Span { first: Size, end: Size } where first < end
 
 pub fn Span.has(self, state: Int) -> Bool { @first <= state < @end }
 
-// Whether `other` is this state, or is nested inside it at any depth.
+// Whether all of `other`'s states are among these.
 pub fn Span.covers(self, other: Span) -> Bool { @first <= other.first and other.end <= @end }
 
 pub type Kind =
@@ -78,6 +79,12 @@ pub fn child_toward(states: [State], outer: Size, inner: Size) -> Substate {
 }
 
 pub fn route_between(states: [State], source: Size, target: Size) -> Route {
+  // The chart's own transition leaves whatever is active inside it, even if the target is there.
+  if source == root {
+    leaves = Span { first: root + 1, end: states[root].span.end }
+    return Route { target, leaves, enters: child_toward(states, root, target) }
+  }
+
   var common = source
   while not states[common].span.has(target) {
     common = states[common].parent else panic("the root has every state")
