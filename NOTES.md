@@ -1,14 +1,7 @@
 # Notes
 
 ## Open questions about the spec
-SPEC.md is silent on these. Each line says what the program does today.
-- **Which tiny procedural language?** A small subset of C, so that a device's own compiler takes it.
-- **Does an inner state outrank its parent across parallel regions?** Yes. An enabled transition in
-  any one region silences the parallel state's own, even if it has no target or loses a clash.
-- **What if two regions react to one event, and one of them leaves the other?** The region that's
-  written first wins, and the other transition is dropped. One with no target never clashes.
-- **Is a transition to the state's own child, or to its parent, local?** No. The outer of the two
-  is exited and entered again.
+None.
 
 ## Rules that must always hold
 1. An inner state's enabled transition always takes priority over its parent's.
@@ -20,8 +13,16 @@ SPEC.md is silent on these. Each line says what the program does today.
 5. The table lists every reachable combination of states once, under the number that the generated
    code holds while the chart is in it.
 6. A chart with a mistake is refused with its line, and no code is written.
+7. No event runs the chart's own entry or exit actions, in any state, whatever the guards answer.
 
 ## Other rules
+- The output language is a small subset of C, so that a device's own compiler takes it.
+- An enabled transition in any one region silences the parallel state's own, even if it has no
+  target or loses a clash.
+- If two regions react to one event, and one of them leaves the other, the region that's written
+  first wins, and the other transition is dropped. One with no target never clashes.
+- A transition between a state and its own child or parent exits and enters the outer state again.
+  The chart itself is no such state.
 - Guards are taken to be independent. A combination counts as reachable if any answers lead to it.
 - Equivalence goes by meaning: `[not (a or b)]` matches `[not b and not a]`, and an exit action
   matches a transition's action of the same name.

@@ -51,6 +51,12 @@ A transition with no target exits and enters nothing. If its source and target a
 is inside the other, the outer one is exited and entered again. If they're in different regions, so
 is the parallel state. Otherwise the states around both stay active.
 
+The chart itself is no such outer state, and is never exited. Its own entry actions run at the start,
+and never on an event. Its own exit actions never run, though they're accepted and declared, with no
+warning. A transition on the chart itself applies in every state. If it has a target, it exits every
+active state, runs its actions, and enters the states down to its target. If the target lies in the
+top-level state that was active, that state too is exited and entered again.
+
 ## The output
 
     // State  Active in the chart (line)
@@ -90,9 +96,11 @@ for a condition that's nested more than 100,000 deep.
   transitions' actions run between the two. Finding which states a transition leaves and enters is
   only tested.
 
-**Checked on every run:** the merge, before anything is written. It's proved that if the check
-passes, each state runs the same actions as the one that it became, for any series of events and
-answers of the guards.
+**Checked on every run,** before anything is written:
+- The merge. It's proved that if the check passes, each state runs the same actions as the one that
+  it became, for any series of events and answers of the guards.
+- That no transition leaves or enters the chart itself. It's proved that the actions worked out for
+  an event then come only from its transitions and from states inside the chart.
 
 **Only tested:** reading the chart, finding every reachable combination, merging all that can be
 merged, the warnings, and the text of the code and the table. On random charts, the generated text
