@@ -1,5 +1,7 @@
+import random
 import ./device
 import ./flatten
+import ./formula
 import ./merge
 import ./model
 import ./parse
@@ -22,11 +24,35 @@ test "the code does what the model does, for any series of events" (
     event = model.events[Int(event_choice) % model.events.size]
     if not text.contains("on {event}") { continue }
 
-    answers = model.all_answers()[answers_choice % 8]
+    answers = model.all_answers()[answers_choice % 16]
     call = running.call("on_{event}", call.state, answers)
     run = expected.react(run.active, event, answers)
     expect call.actions == run.actions
     expect Set.of(call.asked).size == call.asked.size
+  }
+}
+
+// Long conditions over many guards share many nodes, so their code is full of jumps.
+test "tangled conditions run the first transition that's enabled, and ask their guards in order" (
+  seed: u32,
+) {
+  var rng = random.new(seed)
+  guards = List.filled_by(7, number => "g{number}")
+  conditions = List.filled_by(1 + rng.below(4), _ => {
+    size = 1 + rng.below(10)
+    formula.random_formula(edit rng, guards, size)
+  })
+
+  var text = "chart c \{ state A \{\n"
+  for at, condition in conditions { text += "on e [{condition.text()}] / p{at % 3}\n" }
+  running = device.load(generated(text + "} }"), "c")
+  for answers in formula.all_answers(guards) {
+    call = running.call("on_e", 0, answers)
+    first = conditions.find_where(condition => condition.holds(answers))
+    expect call.actions.join(" ") == (first.map(at => "p{at % 3}") else "")
+
+    places = call.asked.map(guard => text.find_bytes(guard) else panic("the chart has it"))
+    expect call.state == 0 and every at in 1..places.size { places[at - 1] < places[at] }
   }
 }
 

@@ -1,7 +1,8 @@
+import ./formula
 import ./model
 import ./parse
 
-fn outcome_of(flat: Machine, source: Chart, top: Size, answers: model.Answers) -> Outcome {
+fn outcome_of(flat: Machine, source: Chart, top: Size, answers: formula.Answers) -> Outcome {
   match flat.diagrams.nodes[top] {
     :leaf(outcome) => outcome
     :test(test) => {

@@ -1,48 +1,14 @@
 // Random charts, and a slow interpreter for them that's written from README.md. It shares nothing
 // with the generator, and must stay that way.
 import random
+import ./formula { Answers, Formula }
 
 pub const events: List<Text> = ["e", "f", "g"]
-pub const guards: List<Text> = ["a", "b", "c"]
+pub const guards: List<Text> = ["a", "b", "c", "d"]
 
-// The guards that answer true.
-pub type Answers = List<Text>
+pub fn all_answers() -> List<Answers> { formula.all_answers(guards) }
 
-pub fn all_answers() -> List<Answers> {
-  [[], ["a"], ["b"], ["c"], ["a", "b"], ["a", "c"], ["b", "c"], ["a", "b", "c"]]
-}
-
-const conditions: List<Text> = [
-  "",
-  "",
-  "",
-  "[a]",
-  "[b]",
-  "[not a]",
-  "[b and a]",
-  "[c or a]",
-  "[a and not (b or c)]",
-  "[not c or a and b]",
-  "[b and not b]",
-]
-
-fn holds(condition: Str, answers: Answers) -> Bool {
-  (a, b, c) = (answers.has("a"), answers.has("b"), answers.has("c"))
-  match condition {
-    "" => true
-    "[a]" => a
-    "[b]" => b
-    "[not a]" => not a
-    "[b and a]" => b and a
-    "[c or a]" => c or a
-    "[a and not (b or c)]" => a and not (b or c)
-    "[not c or a and b]" => (not c) or (a and b)
-    "[b and not b]" => false
-    else => panic("an unknown condition")
-  }
-}
-
-type Rule { from: Int, event: Text, condition: Text, to: Int?, actions: List<Text> }
+type Rule { from: Int, event: Text, condition: Formula?, to: Int?, actions: List<Text> }
 
 type Mode {
   parent: Int?,
@@ -95,7 +61,8 @@ fn Author.add_rule(edit self, from: Int) {
   }
 
   event = events[@rng.below(events.size)]
-  condition = conditions[@rng.below(conditions.size)]
+  size = [0, 0, 0, 1, 1, 1, 2, 2, 3, 4, 5][@rng.below(11)]
+  condition = if size == 0 { none } else { some(formula.random_formula(edit @rng, guards, size)) }
   actions = @actions("do{from}_{@modes[from].rules.size}")
   @modes[from].rules.push(Rule { from, event, condition, to, actions })
 }
@@ -123,7 +90,8 @@ pub fn Model.text(self, number: Int = 0) -> Text {
 
   for child in mode.children { text += @text(child) }
   for rule in mode.rules {
-    text += "on {rule.event} {rule.condition}"
+    text += "on {rule.event}"
+    if rule.condition is some(condition) { text += " [{condition.text()}]" }
     if rule.to is some(to) { text += " -> S{to}" }
     for action in rule.actions { text += " / {action}" }
     text += "\n"
@@ -177,8 +145,10 @@ fn Model.ask(self, number: Int, active: Set<Int>, event: Str, answers: Answers) 
   }
 
   if not inner.is_empty() { return inner }
-  enabled =
-    @modes[number].rules.filter(rule => rule.event == event and holds(rule.condition, answers))
+  enabled = @modes[number].rules.filter(rule => {
+    rule.event == event and (rule.condition?.holds(answers) else true)
+  })
+
   copy enabled.first_items(1)
 }
 
