@@ -37,6 +37,18 @@ pub data State {
 // A transition with no guard has `:all([])`.
 pub type Condition = guard(Size) | negated(Condition) | all(List<Condition>) | one(List<Condition>)
 
+// The guards that answer true while an event is handled.
+pub type Answers = Set<Size>
+
+pub spec fn holds(condition: Condition, answers: Answers) -> Bool {
+  match condition {
+    :guard(guard) => answers.has(guard)
+    :negated(inner) => not holds(inner, answers)
+    :all(parts) => every part in parts { holds(part, answers) }
+    :one(parts) => any part in parts { holds(part, answers) }
+  }
+}
+
 // Where a transition goes, and the outermost states that it exits and enters on the way.
 pub data Route { target: Size, leaves: Span, enters: Substate } where not leaves.has(root)
 

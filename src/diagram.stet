@@ -4,18 +4,93 @@
 // branches and no node is stored twice. So two diagrams in one store are the same number exactly
 // when they give the same result for all answers of the guards, however their conditions were
 // spelled.
-import ./chart { Condition }
+import ./chart { Answers, Condition }
 
 pub data Test { guard: Size, yes: Size, no: Size }
 pub type Node<T> = leaf(T) | test(Test)
 
-// A test always comes after both its branches.
 pub type Diagrams<T: Key + Copy> { pub readonly nodes: List<Node<T>>, numbers: Map<Node<T>, Size> }
+  claim is_ordered(@nodes)
+  claim every node, number in @numbers { number < @nodes.size and @nodes[number] == node }
+
+// A test comes after both its branches, which differ, and which only test later guards.
+pub spec fn is_ordered<T: Key + Copy>(nodes: [Node<T>]) -> Bool {
+  every at, node in nodes {
+    if node is :test(test) {
+      test.yes < at
+        and test.no < at
+        and test.yes != test.no
+        and starts_from(nodes, test.yes, test.guard + 1)
+        and starts_from(nodes, test.no, test.guard + 1)
+    }
+  }
+}
+
+// Whether a diagram's first test, if it has one, is of this guard or a later one.
+pub spec fn starts_from<T: Key + Copy>(nodes: [Node<T>], diagram: Int, guard: Int) -> Bool {
+  0 <= diagram < nodes.size and if nodes[diagram] is :test(test) { test.guard >= guard }
+}
+
+// Follows a diagram to its result. There's none only if the diagram is malformed.
+pub spec fn result_at<T: Key + Copy>(nodes: [Node<T>], at: Size, answers: Answers) -> T? {
+  decreases at
+
+  match try nodes.get(at) {
+    :leaf(value) => some(value)
+    :test(test) => {
+      branch = if answers.has(test.guard) { test.yes } else { test.no }
+      if branch < at { result_at(nodes, branch, answers) } else { none }
+    }
+  }
+}
+
+// A store that has grown still has all its diagrams.
+pub spec fn extends<T: Key + Copy>(after: [Node<T>], before: [Node<T>]) -> Bool {
+  before.size <= after.size
+    and every at in 0..before.size { after[at] == before[at] }
+    and every at in 0..before.size {
+      every answers: Answers {
+        result_at(after, at, answers) == result_at(before, at, answers)
+      }
+    }
+}
+
+proof fn push_keeps_result<T: Key + Copy>(
+  nodes: [Node<T>],
+  node: Node<T>,
+  at: Size,
+  answers: Answers,
+) {
+  require at < nodes.size
+  claim result_at(nodes + [node], at, answers) == result_at(nodes, at, answers)
+  decreases at
+
+  if nodes[at] is :test(test) {
+    if test.yes < at { push_keeps_result(nodes, node, test.yes, answers) }
+    if test.no < at { push_keeps_result(nodes, node, test.no, answers) }
+  }
+}
 
 pub fn new<T: Key + Copy>() -> Diagrams<T> { Diagrams { nodes: [], numbers: Map() } }
 
 fn Diagrams.add(edit self, take node: Node<T>) -> Size {
+  proved require if node is :test(test) {
+    test.yes != test.no
+      and starts_from(@nodes, test.yes, test.guard + 1)
+      and starts_from(@nodes, test.no, test.guard + 1)
+  }
+
+  claim extends(@nodes, old @nodes) and result < @nodes.size and @nodes[result] == node
+
   if @numbers.get(node) is some(number) { return number }
+
+  prove every at in 0..@nodes.size {
+    every answers: Answers {
+      result_at(@nodes + [node], at, answers) == result_at(@nodes, at, answers)
+    }
+  } by {
+    push_keeps_result(@nodes, node, at, answers)
+  }
 
   number = @nodes.size
   @numbers[node] = number
@@ -23,15 +98,35 @@ fn Diagrams.add(edit self, take node: Node<T>) -> Size {
   number
 }
 
-pub fn Diagrams.leaf(edit self, take value: T) -> Size { @add(:leaf(value)) }
+pub fn Diagrams.leaf(edit self, take value: T) -> Size {
+  claim extends(@nodes, old @nodes) and result < @nodes.size
+  claim @nodes[result] is :leaf(stored) and stored == value
+  claim every answers: Answers { result_at(@nodes, result, answers) == some(value) }
 
-// The caller sees to it that both branches only test later guards.
+  @add(:leaf(value))
+}
+
 fn Diagrams.test(edit self, guard: Size, yes: Size, no: Size) -> Size {
+  proved require starts_from(@nodes, yes, guard + 1) and starts_from(@nodes, no, guard + 1)
+  claim extends(@nodes, old @nodes) and starts_from(@nodes, result, guard)
+  claim if yes == no { result == yes }
+  claim every answers: Answers {
+    result_at(@nodes, result, answers)
+      == result_at(old @nodes, if answers.has(guard) { yes } else { no }, answers)
+  }
+
   if yes == no { yes } else { @add(:test(Test { guard, yes, no })) }
 }
 
 // The diagram that acts as `yes` when the condition holds, and otherwise as `no`.
 pub fn Diagrams.when(edit self, condition: Condition, yes: Size, no: Size) -> Size {
+  proved require yes < @nodes.size and no < @nodes.size
+  claim extends(@nodes, old @nodes) and result < @nodes.size
+  claim every answers: Answers {
+    result_at(@nodes, result, answers)
+      == result_at(old @nodes, if chart.holds(condition, answers) { yes } else { no }, answers)
+  }
+
   match condition {
     :guard(guard) => {
       var known = Map<(Size, Size), Size>()
@@ -40,15 +135,62 @@ pub fn Diagrams.when(edit self, condition: Condition, yes: Size, no: Size) -> Si
     :negated(inner) => @when(inner, no, yes)
     :all(parts) => {
       var rest = yes
-      for part in reverse parts { rest = @when(part, rest, no) }
+      for at, part in reverse parts {
+        invariant extends(@nodes, old @nodes) and rest < @nodes.size
+        invariant every answers: Answers {
+          result_at(@nodes, rest, answers) == result_at(
+            old @nodes,
+            if every i in at..parts.size { chart.holds(parts[i], answers) } { yes } else { no },
+            answers,
+          )
+        }
+
+        rest = @when(part, rest, no)
+      }
+
       rest
     }
     :one(parts) => {
       var rest = no
-      for part in reverse parts { rest = @when(part, yes, rest) }
+      for at, part in reverse parts {
+        invariant extends(@nodes, old @nodes) and rest < @nodes.size
+        invariant every answers: Answers {
+          result_at(@nodes, rest, answers) == result_at(
+            old @nodes,
+            if any i in at..parts.size { chart.holds(parts[i], answers) } { yes } else { no },
+            answers,
+          )
+        }
+
+        rest = @when(part, yes, rest)
+      }
+
       rest
     }
   }
+}
+
+// The guard that a diagram tests first, if that comes before `at_most`.
+spec fn first_guard<T: Key + Copy>(nodes: [Node<T>], diagram: Size, at_most: Int) -> Int {
+  if nodes.get(diagram) is some(:test(test)) { min(test.guard, at_most) } else { at_most }
+}
+
+// Whether `diagram` acts as `yes` or `no` by the guard's answer, and starts no earlier than need
+// be.
+spec fn is_switch<T: Key + Copy>(
+  nodes: [Node<T>],
+  diagram: Size,
+  guard: Size,
+  yes: Size,
+  no: Size,
+) -> Bool {
+  yes < nodes.size
+    and no < nodes.size
+    and starts_from(nodes, diagram, first_guard(nodes, yes, first_guard(nodes, no, guard)))
+    and every answers: Answers {
+      result_at(nodes, diagram, answers)
+        == result_at(nodes, if answers.has(guard) { yes } else { no }, answers)
+    }
 }
 
 fn Diagrams.when_guard(
@@ -58,13 +200,17 @@ fn Diagrams.when_guard(
   no: Size,
   edit known: Map<(Size, Size), Size>,
 ) -> Size {
+  proved require yes < @nodes.size and no < @nodes.size
+  proved require every pair, diagram in known { is_switch(@nodes, diagram, guard, pair.0, pair.1) }
+  claim extends(@nodes, old @nodes) and is_switch(@nodes, result, guard, yes, no)
+  claim every pair, diagram in known { is_switch(@nodes, diagram, guard, pair.0, pair.1) }
+
   if yes == no { return yes }
   if known.get((yes, no)) is some(diagram) { return diagram }
 
   var first = guard
-  for branch in [yes, no] {
-    if @nodes[branch] is :test(test) { first = min(first, test.guard) }
-  }
+  if @nodes[yes] is :test(test) { first = min(first, test.guard) }
+  if @nodes[no] is :test(test) { first = min(first, test.guard) }
 
   (yes_if_true, yes_if_false) = @branches(yes, first)
   (no_if_true, no_if_false) = @branches(no, first)
@@ -79,6 +225,13 @@ fn Diagrams.when_guard(
 
 // What's left of a diagram for each answer of a guard, when it tests no earlier one.
 fn Diagrams.branches(self, diagram: Size, guard: Size) -> (Size, Size) {
+  proved require starts_from(@nodes, diagram, guard)
+  claim starts_from(@nodes, result.0, guard + 1) and starts_from(@nodes, result.1, guard + 1)
+  claim every answers: Answers {
+    result_at(@nodes, diagram, answers)
+      == result_at(@nodes, if answers.has(guard) { result.0 } else { result.1 }, answers)
+  }
+
   if @nodes[diagram] is :test(test) and test.guard == guard {
     (test.yes, test.no)
   } else {
@@ -93,10 +246,28 @@ pub fn Diagrams.add_changed<T: Key + Copy + Owned, U: Key + Copy>(
   diagram: Size,
   change: fn(U) -> T,
 ) -> Size {
+  claim extends(@nodes, old @nodes) and result < @nodes.size
+  claim every answers: Answers {
+    result_at(from.nodes, diagram, answers) is some(value)
+      and result_at(@nodes, result, answers) == some(change(value))
+  }
+
   if from.nodes[diagram] is :leaf(value) { return @leaf(change(value)) }
 
   var copies = Map<Size, Size>()
   for node in from.nodes_of(diagram) {
+    invariant extends(@nodes, old @nodes)
+    invariant every original, copied in copies {
+      starts_no_earlier(@nodes, copied, from.nodes, original)
+    }
+
+    invariant every original, copied in copies {
+      every answers: Answers {
+        result_at(from.nodes, original, answers) is some(value)
+          and result_at(@nodes, copied, answers) == some(change(value))
+      }
+    }
+
     copies[node] = match from.nodes[node] {
       :leaf(value) => @leaf(change(value))
       :test(test) => @test(test.guard, copies[test.yes], copies[test.no])
@@ -106,14 +277,34 @@ pub fn Diagrams.add_changed<T: Key + Copy + Owned, U: Key + Copy>(
   copies[diagram]
 }
 
+// Whether a copy's first test, if it has one, is of no earlier guard than its original's.
+spec fn starts_no_earlier<T: Key + Copy, U: Key + Copy>(
+  nodes: [Node<T>],
+  copied: Size,
+  from: [Node<U>],
+  original: Size,
+) -> Bool {
+  original < from.size and copied < nodes.size and match from[original] {
+    :leaf(_) => nodes[copied] is :leaf(_)
+    :test(test) => starts_from(nodes, copied, test.guard)
+  }
+}
+
 // Like `add_changed`, for a whole store. Returns what each of its nodes became.
 pub fn Diagrams.add_all_changed<T: Key + Copy + Owned, U: Key + Copy>(
   edit self,
   from: Diagrams<U>,
   change: fn(U) -> T,
 ) -> List<Size> {
+  claim result.size == from.nodes.size
+
   var copies = List<Size>()
-  for node in from.nodes {
+  for at, node in from.nodes {
+    invariant copies.size == at
+    invariant every original, copied in copies {
+      starts_no_earlier(@nodes, copied, from.nodes, original)
+    }
+
     copies.push(match node {
       :leaf(value) => @leaf(change(value))
       :test(test) => @test(test.guard, copies[test.yes], copies[test.no])

@@ -1,30 +1,17 @@
 // Checks a merge, and proves that one which passes can't be told from the original machine. So the
 // search for equivalent states doesn't have to be trusted.
-import ./diagram { Node }
+import ./chart { Answers }
+import ./diagram { Node, result_at }
 import ./machine { Machine, Outcome }
 
-// An event, and the guards that answer true while it's handled.
-pub data Input { event: Size, true_guards: Set<Size> }
-
-// Follows a diagram to its outcome. There's none only if the diagram is malformed.
-pub spec fn outcome_at(nodes: [Node<Outcome>], at: Size, true_guards: Set<Size>) -> Outcome? {
-  decreases at
-
-  match try nodes.get(at) {
-    :leaf(outcome) => outcome
-    :test(test) => {
-      branch = if true_guards.has(test.guard) { test.yes } else { test.no }
-      if branch < at { outcome_at(nodes, branch, true_guards) } else { none }
-    }
-  }
-}
+pub data Input { event: Size, answers: Answers }
 
 // The actions that a machine runs for each input in turn. An event that it doesn't have ends them.
 pub spec fn actions_from(flat: Machine, state: Size, inputs: [Input]) -> [List<Size>] {
   input = inputs.first() else return []
   row = flat.reactions.get(state) else return []
   top = row.get(input.event) else return []
-  outcome = outcome_at(flat.diagrams.nodes, top, input.true_guards) else return []
+  outcome = result_at(flat.diagrams.nodes, top, input.answers) else return []
   actions = flat.sequences.get(outcome.sequence) else return []
   [actions] + actions_from(flat, outcome.next, inputs[1..])
 }
@@ -81,19 +68,19 @@ proof fn same_outcome(
   state_of: List<Size>,
   node_of: List<Size>,
   at: Size,
-  true_guards: Set<Size>,
+  answers: Answers,
 ) {
   require at < node_of.size == before.size
   require every node in 0..node_of.size { is_node_kept(before, after, state_of, node_of, node) }
-  claim outcome_at(before, at, true_guards) is some(outcome)
-    and outcome_at(after, node_of[at], true_guards) is some(kept)
+  claim result_at(before, at, answers) is some(outcome)
+    and result_at(after, node_of[at], answers) is some(kept)
     and kept.sequence == outcome.sequence
     and state_of.get(outcome.next) == kept.next
   decreases at
 
   if before[at] is :test(test) {
-    same_outcome(before, after, state_of, node_of, test.yes, true_guards)
-    same_outcome(before, after, state_of, node_of, test.no, true_guards)
+    same_outcome(before, after, state_of, node_of, test.yes, answers)
+    same_outcome(before, after, state_of, node_of, test.no, answers)
   }
 }
 
@@ -111,8 +98,8 @@ pub proof fn same_actions(
 
   if inputs.first() is some(input) and original.reactions[state].get(input.event) is some(top) {
     (before, after) = (original.diagrams.nodes, merged.diagrams.nodes)
-    same_outcome(before, after, state_of, node_of, top, input.true_guards)
-    if outcome_at(before, top, input.true_guards) is some(outcome) {
+    same_outcome(before, after, state_of, node_of, top, input.answers)
+    if result_at(before, top, input.answers) is some(outcome) {
       same_actions(original, merged, state_of, node_of, outcome.next, inputs[1..])
     }
   }
