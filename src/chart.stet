@@ -15,8 +15,7 @@ pub data Span { first: Size, end: Size } where first < end
 
 pub fn Span.has(self, state: Int) -> Bool { @first <= state < @end }
 
-// Whether all of `other`'s states are among these.
-pub fn Span.covers(self, other: Span) -> Bool { @first <= other.first and other.end <= @end }
+pub fn Span.overlaps(self, other: Span) -> Bool { @first < other.end and other.first < @end }
 
 pub type Kind =
   | simple

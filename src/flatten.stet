@@ -2,7 +2,7 @@
 import ./chart { Chart }
 import ./diagram { Diagrams }
 import ./machine { Machine, Outcome }
-import ./priority { Choice }
+import ./priority
 import ./step { Combination }
 
 pub data Flattened {
@@ -30,22 +30,7 @@ type Decisions { diagrams: Diagrams<List<Size>>, by_candidates: Map<List<Size>, 
 fn Decisions.decide(edit self, source: Chart, candidates: [Size]) -> Size {
   if @by_candidates.get(candidates) is some(decision) { return decision }
 
-  var choices = diagram.new<Choice>()
-  var top = choices.leaf(Choice {})
-  for candidate in priority.in_turn(source.transitions, candidates) {
-    var next = diagram.new<Choice>()
-    if_enabled = next.add_changed(choices, top, choice => {
-      var offered = copy choice
-      offered.offer(source.transitions, candidate)
-      offered
-    })
-
-    if_disabled = next.add_changed(choices, top, choice => choice)
-    top = next.when(source.transitions[candidate].condition, if_enabled, if_disabled)
-    choices = next
-  }
-
-  decision = @diagrams.add_changed(choices, top, choice => choice.taken)
+  decision = priority.decide(edit @diagrams, source.transitions, candidates)
   @by_candidates[copy candidates] = decision
   decision
 }

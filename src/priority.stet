@@ -1,8 +1,148 @@
-// Decides which of an event's enabled transitions are taken.
-import ./chart { Transition }
+// Decides which of an event's transitions are taken, for all answers of the guards at once.
+part proofs/priority
+
+import ./chart { Answers, Transition, holds }
+import ./diagram { Diagrams, result_at }
+
+// `taken` is what an event takes, if the active states have `candidates` for it.
+pub spec fn is_right_choice(
+  transitions: [Transition],
+  candidates: [Size],
+  answers: Answers,
+  taken: [Size],
+) -> Bool {
+  (every number in taken { is_picked(transitions, candidates, answers, number) })
+    // They're in the order of their regions, and no two clash.
+    and (every later in 0..taken.size {
+      every earlier in 0..later {
+        is_written_first(transitions, taken[earlier], taken[later])
+          and not do_clash(transitions, taken[earlier], taken[later])
+      }
+    })
+    // A pick is only dropped if it clashes with what an earlier region takes.
+    and (every number in candidates {
+      if is_picked(transitions, candidates, answers, number) {
+        taken.has(number) or any winner in taken {
+          is_written_first(transitions, winner, number) and do_clash(transitions, winner, number)
+        }
+      }
+    })
+}
+
+// A state picks its first enabled transition, unless a state inside it has an enabled one.
+pub spec fn is_picked(
+  transitions: [Transition],
+  candidates: [Size],
+  answers: Answers,
+  number: Size,
+) -> Bool {
+  candidates.has(number)
+    and is_enabled(transitions, answers, number)
+    and every other in candidates {
+      if is_enabled(transitions, answers, other) { not outranks(transitions, other, number) }
+    }
+}
+
+pub spec fn is_enabled(transitions: [Transition], answers: Answers, number: Size) -> Bool {
+  number < transitions.size and holds(transitions[number].condition, answers)
+}
+
+pub spec fn outranks(transitions: [Transition], one: Size, other: Size) -> Bool {
+  if one >= transitions.size or other >= transitions.size { return false }
+
+  (inner, outer) = (transitions[one].source, transitions[other].source)
+  if inner == outer { one < other } else { outer.first <= inner.first and inner.end <= outer.end }
+}
+
+pub spec fn is_written_first(transitions: [Transition], one: Size, other: Size) -> Bool {
+  one < transitions.size
+    and other < transitions.size
+    and transitions[one].source.first < transitions[other].source.first
+}
+
+// Two transitions clash if some state is among those that each of them leaves.
+pub spec fn do_clash(transitions: [Transition], one: Size, other: Size) -> Bool {
+  one < transitions.size
+    and other < transitions.size
+    and transitions[one].route is some(first)
+    and transitions[other].route is some(second)
+    and max(first.leaves.first, second.leaves.first) < min(first.leaves.end, second.leaves.end)
+}
+
+// Adds a diagram of the transitions that are taken to `decisions`.
+pub fn decide(
+  edit decisions: Diagrams<List<Size>>,
+  transitions: [Transition],
+  candidates: [Size],
+) -> Size {
+  claim diagram.extends(decisions.nodes, old decisions.nodes) and result < decisions.nodes.size
+  claim every answers: Answers {
+    result_at(decisions.nodes, result, answers) is some(taken)
+      and is_right_choice(transitions, candidates, answers, taken)
+  }
+
+  // Nothing is taken over an inner state's enabled transition, or an earlier one of its own state.
+  claim every answers: Answers {
+    result_at(decisions.nodes, result, answers) is some(taken) and every number in taken {
+      every other in candidates {
+        if holds(transitions[other].condition, answers) {
+          (inner, outer) = (transitions[other].source, transitions[number].source)
+          not (outer.first < inner.first and inner.end <= outer.end)
+            and (inner != outer or number <= other)
+        }
+      }
+    }
+  }
+
+  // An event isn't lost while a transition is enabled for it.
+  claim every answers: Answers {
+    if any number in candidates { is_enabled(transitions, answers, number) } {
+      result_at(decisions.nodes, result, answers) is some(taken) and taken.size > 0
+    }
+  }
+
+  var choices = diagram.new<Choice>()
+  var top = choices.leaf(Choice {})
+  turns = in_turn(transitions, candidates)
+  for at, candidate in turns {
+    invariant top < choices.nodes.size
+    invariant every answers: Answers {
+      result_at(choices.nodes, top, answers) is some(choice)
+        and is_right_so_far(transitions, turns[..at], answers, choice)
+    }
+
+    var next = diagram.new<Choice>()
+    if_enabled = next.add_changed(choices, top, choice => choice.offered(transitions, candidate))
+    if_disabled = next.add_changed(choices, top, choice => choice)
+    next_top = next.when(transitions[candidate].condition, if_enabled, if_disabled)
+    prove every answers: Answers {
+      result_at(next.nodes, next_top, answers) is some(choice)
+        and is_right_so_far(transitions, turns[..at] + [candidate], answers, choice)
+    } by {
+      if result_at(choices.nodes, top, answers) is some(before)
+          and result_at(next.nodes, next_top, answers) is some(after) {
+        one_more_turn(transitions, turns[..at], candidate, answers, before, after)
+      }
+    }
+
+    top = next_top
+    choices = next
+  }
+
+  prove every answers: Answers {
+    result_at(choices.nodes, top, answers) is some(choice)
+      and is_right_choice(transitions, candidates, answers, choice.taken)
+  } by {
+    if result_at(choices.nodes, top, answers) is some(choice) {
+      order_is_ignored(transitions, turns, candidates, answers, choice.taken)
+    }
+  }
+
+  decisions.add_changed(choices, top, choice => choice.taken)
+}
 
 // The decision so far, as the enabled transitions are offered one by one in `in_turn`'s order.
-pub data Choice {
+data Choice {
   taken: List<Size> = [],
   // States with a lower number than this can't react any more. Any of them that's still to be
   // offered has had an enabled transition already, either of its own or inside it.
@@ -10,64 +150,36 @@ pub data Choice {
 }
 
 // Inner states come before the states around them, and earlier regions before later ones. One
-// state's transitions keep their order.
-pub fn in_turn(transitions: [Transition], candidates: [Size]) -> List<Size> {
+// state's transitions come as they're written.
+fn in_turn(transitions: [Transition], candidates: [Size]) -> List<Size> {
+  require every number in candidates { number < transitions.size }
+  claim is_permutation(result, candidates)
+  claim every later in 0..result.size {
+    every earlier in 0..later { may_precede(transitions, result[earlier], result[later]) }
+  }
+
   candidates.sorted_by(candidate => {
     source = transitions[candidate].source
-    (source.end, -source.first)
+    (source.end, -source.first, candidate)
   })
 }
 
-pub fn Choice.offer(edit self, transitions: [Transition], enabled: Size) {
+fn Choice.offered(self, transitions: [Transition], enabled: Size) -> Choice {
+  // These let `decide`'s proof see that the call returns. A list has room for 2^48 items.
+  require enabled < transitions.size and @taken.size < 1 << 48
+  require every earlier in @taken { earlier < transitions.size }
+  claim is_offered(transitions, enabled, self, result)
+
   offered = transitions[enabled]
-  if offered.source.first < @silenced_below { return }
+  if offered.source.first < @silenced_below { return self }
 
   // Even if it loses a clash, an enabled transition keeps its parents from reacting.
-  @silenced_below = offered.source.first + 1
-  if not @taken.any(earlier => clash(transitions[earlier], offered)) { @taken.push(enabled) }
+  var after = Choice { ..self, silenced_below: offered.source.first + 1 }
+  if not @taken.any(earlier => clash(transitions[earlier], offered)) { after.taken.push(enabled) }
+  after
 }
 
 // Two transitions can't both be taken if they would exit the same state.
 fn clash(a: Transition, b: Transition) -> Bool {
-  a.route is some(first)
-    and b.route is some(second)
-    and (first.leaves.covers(second.leaves) or second.leaves.covers(first.leaves))
-}
-
-spec fn is_inner(inner: Transition, outer: Transition) -> Bool {
-  outer.source.first < inner.source.first and inner.source.end <= outer.source.end
-}
-
-// The transitions that are taken when it's known which are enabled. flatten.stet makes these same
-// calls for all answers of the guards at once, and this is where they're proved.
-pub fn choose(transitions: [Transition], candidates: [Size], enabled: Set<Size>) -> List<Size> {
-  claim every taken in result { candidates.has(taken) and enabled.has(taken) }
-
-  // An inner state's enabled transition always takes priority over its parent's.
-  claim every taken in result {
-    every other in candidates {
-      if enabled.has(other) { not is_inner(transitions[other], transitions[taken]) }
-    }
-  }
-
-  // An event isn't lost while a transition is enabled for it.
-  claim every candidate in candidates {
-    if enabled.has(candidate) { result.size > 0 }
-  }
-
-  var choice = Choice {}
-  turns = in_turn(transitions, candidates)
-  for at, candidate in turns {
-    invariant every done in turns[..at] {
-      if enabled.has(done) {
-        transitions[done].source.first < choice.silenced_below and choice.taken.size > 0
-      }
-    }
-
-    invariant choice.silenced_below == 0 or choice.taken.size > 0
-
-    if enabled.has(candidate) { choice.offer(transitions, candidate) }
-  }
-
-  choice.taken
+  a.route is some(first) and b.route is some(second) and first.leaves.overlaps(second.leaves)
 }

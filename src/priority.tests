@@ -1,19 +1,19 @@
 import ./parse
 
-// Each transition has an action that names it.
+// Each transition has a guard that names it.
 const regions = `
   chart c {
-    on e / top
+    on e [top]
     parallel P {
-      on e -> Q / p
+      on e [p] -> Q
       state A {
-        state A1 { on e -> A2 / a1; on e / a1_stays; on e -> Q / a1_leaves }
-        on e / a
+        state A1 { on e [a1] -> A2; on e [a1_stays]; on e [a1_leaves] -> Q }
+        on e [a]
         state A2
       }
       state B {
-        on e / b
-        state B1 { on e -> B1 / b1; on e / b1_stays; on e -> Q / b1_leaves }
+        on e [b]
+        state B1 { on e [b1] -> B1; on e [b1_stays]; on e [b1_leaves] -> Q }
       }
     }
     state Q
@@ -22,10 +22,19 @@ const regions = `
 
 fn taken_of(enabled: Str) -> Text {
   source = parse.parse(regions)
-  names = source.transitions.map(transition => source.actions[transition.actions[0]])
-  numbers = enabled.words().map(word => Size(names.find(word) else panic("a known name")))
-  candidates = List.filled_by(names.size, number => Size(number))
-  choose(source.transitions, candidates, Set.of(numbers)).map(taken => names[taken]).join(" ")
+  candidates = List.filled_by(source.transitions.size, number => Size(number))
+  var decisions = diagram.new<List<Size>>()
+  var at = decide(edit decisions, source.transitions, candidates)
+  loop {
+    match decisions.nodes[at] {
+      :leaf(taken) => return taken.map(number => source.guards[number]).join(" ")
+      :test(test) => at = if enabled.words().has(source.guards[test.guard]) {
+        test.yes
+      } else {
+        test.no
+      }
+    }
+  }
 }
 
 test "an inner state outranks every state around it" {
