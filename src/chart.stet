@@ -4,6 +4,8 @@
 // have the numbers that follow its own. State 0 is the chart itself. Events, guards and actions are
 // numbered in the order in which they first appear.
 
+part proofs/chart
+
 pub const root = 0
 
 // Any state but the chart itself, which is entered once, at the start, and is never exited.
@@ -60,12 +62,110 @@ pub data Transition {
   actions: List<Size>,
 }
 
-pub data Chart {
-  states: List<State>,
-  transitions: List<Transition>,
-  events: List<Text>,
-  guards: List<Text>,
-  actions: List<Text>,
+pub type Chart {
+  pub readonly states: List<State>,
+  pub readonly transitions: List<Transition> = [],
+  pub readonly events: List<Text>,
+  pub readonly guards: List<Text>,
+  pub readonly actions: List<Text>,
+}
+  claim is_tree(@states)
+
+// The states' spans, parents, children and kinds all describe the same tree.
+pub spec fn is_tree(states: [State]) -> Bool {
+  is_laid_out(states)
+    and (every at in 1..states.size {
+      states[at].parent is some(parent)
+        and is_inside(states, at, parent)
+        and states[parent].children.has(at)
+    })
+    and (every outer in 0..states.size {
+      every inner in outer + 1..states[outer].span.end {
+        states[inner].span.end <= states[outer].span.end and parent_of(states, inner) >= outer
+      }
+    })
+    and (every state in states { is_rising(state.children) })
+}
+
+pub spec fn is_rising(numbers: [Int]) -> Bool {
+  every later in 0..numbers.size {
+    every earlier in 0..later { numbers[earlier] < numbers[later] }
+  }
+}
+
+pub spec fn is_inside(states: [State], inner: Int, outer: Int) -> Bool {
+  0 <= outer < states.size and outer < inner < states[outer].span.end
+}
+
+pub spec fn is_within(states: [State], inner: Int, outer: Int) -> Bool {
+  0 <= outer < states.size and outer <= inner < states[outer].span.end
+}
+
+// This is -1 for the chart itself.
+pub spec fn parent_of(states: [State], state: Int) -> Int {
+  if 0 <= state < states.size and states[state].parent is some(parent) { parent } else { -1 }
+}
+
+// A check in linear time, from which all of `is_tree` follows.
+fn is_laid_out(states: [State]) -> Bool {
+  states.size > 0
+    and states[root].parent is none
+    and states[root].kind is :compound(_)
+    and states[root].span.end == states.size
+    and every at in 0..states.size { is_filled_by_children(states, at) }
+}
+
+// Whether a state's children follow it one after another, up to the end of its span.
+fn is_filled_by_children(states: [State], at: Size) -> Bool {
+  if at >= states.size { return false }
+
+  State { kind, span, children, .. } = states[at]
+  span.first == at
+    and span.end <= states.size
+    and (children.all(child => child < states.size and states[child].parent == at))
+    and (every place in 1..children.size {
+      children[place] == states[children[place - 1]].span.end
+    })
+    and if children.is_empty() {
+      kind is :simple and span.end == at + 1
+    } else {
+      children[0] == at + 1
+        and states[children[children.size - 1]].span.end == span.end
+        and (kind is :parallel or (kind is :compound(initial) and children.has(initial)))
+    }
+}
+
+// A chart with no transitions yet.
+pub fn Chart.new(
+  take states: List<State>,
+  take events: List<Text>,
+  take guards: List<Text>,
+  take actions: List<Text>,
+) -> Chart {
+  if not is_laid_out(states) { panic("the states don't form a tree") }
+
+  proof layout_is_tree(states)
+  Chart { states, events, guards, actions }
+}
+
+pub fn Chart.add_transition(
+  edit self,
+  line: Int,
+  source: Size,
+  event: Size,
+  take condition: Condition,
+  target: Substate?,
+  take actions: List<Size>,
+) {
+  route = target.map(state => route_between(@states, source, state))
+  @transitions.push(Transition {
+    line,
+    source: @states[source].span,
+    event,
+    condition,
+    route,
+    actions,
+  })
 }
 
 pub fn Chart.name(self) -> Str { @states[root].name }
@@ -83,13 +183,21 @@ pub fn path_of(states: [State], state: Size) -> Text {
 
 // The child of `outer` that is `inner` or has it inside.
 pub fn child_toward(states: [State], outer: Size, inner: Size) -> Substate {
+  proved require is_tree(states)
   require outer < inner and states[outer].span.has(inner)
+  claim parent_of(states, result) == outer and is_within(states, inner, result)
 
   children = states[outer].children
-  children[children.partition_point(child => child <= inner) - 1]
+  prove is_filled_by_children(states, outer) and is_rising(children)
+  place = children.partition_point(child => child <= inner) - 1
+  prove children[place] <= inner and (place + 1 == children.size or inner < children[place + 1])
+  prove parent_of(states, children[place]) == outer
+  children[place]
 }
 
-pub fn route_between(states: [State], source: Size, target: Size) -> Route {
+fn route_between(states: [State], source: Size, target: Substate) -> Route {
+  proved require is_tree(states)
+
   // The chart's own transition leaves whatever is active inside it, even if the target is there.
   if source == root {
     leaves = Span { first: root + 1, end: states[root].span.end }

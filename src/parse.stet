@@ -1,6 +1,6 @@
 // Reads a chart's text. README.md describes the language.
 import scan
-import ./chart { Chart, Condition, Span, State, Transition }
+import ./chart { Chart, Condition, Span, State }
 import ./targets { Target }
 
 const blanks = ascii_set(" \t\r")
@@ -43,13 +43,25 @@ type Parser {
 pub fn parse(text: Str) -> Chart {
   var parser = Parser { input: scan.new(text), lines: scan.LineIndex.new(text) }
   parser.read_chart()
-  Chart {
-    states: parser.states,
-    transitions: parser.drafts.map(draft => parser.resolve(draft)),
-    events: parser.events.numbers.keys(),
-    guards: parser.guards.numbers.keys(),
-    actions: parser.actions.numbers.keys(),
+  var parsed = Chart(
+    take parser.states,
+    parser.events.numbers.keys(),
+    parser.guards.numbers.keys(),
+    parser.actions.numbers.keys(),
+  )
+  for draft in take parser.drafts {
+    target = draft.target.map(((written, offset)) => {
+      parser.directory.find(parsed.states, draft.source, written) catch e {
+        fail parser.input.error_at(offset, e.message)
+      }
+    })
+
+    parsed.add_transition(
+      draft.line, draft.source, draft.event, draft.condition, target, draft.actions,
+    )
   }
+
+  parsed
 }
 
 // Skips blanks and a comment, but not a line break, and returns the offset of what follows.
@@ -246,24 +258,4 @@ fn Parser.read_factor(edit self) -> Condition {
   name = @read_name("a guard's name")
   if name is "and" | "or" { fail @input.error_at(start, "expected a guard's name") }
   :guard(@guards.number(name))
-}
-
-fn Parser.resolve(self, draft: Draft) -> Transition {
-  var route: chart.Route? = none
-  if draft.target is some((written, offset)) {
-    target = @directory.find(@states, draft.source, written) catch e {
-      fail @input.error_at(offset, e.message)
-    }
-
-    route = chart.route_between(@states, draft.source, target)
-  }
-
-  Transition {
-    line: draft.line,
-    source: @states[draft.source].span,
-    event: draft.event,
-    condition: draft.condition,
-    route,
-    actions: draft.actions,
-  }
 }

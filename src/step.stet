@@ -76,6 +76,7 @@ fn exit_order(states: [State], active: [Size], routes: [Route]) -> List<Size> {
 }
 
 fn entry_order(states: [State], routes: [Route]) -> List<Size> {
+  proved require chart.is_tree(states)
   claim is_outside_in(states, result)
 
   // No transition runs the chart's own entry actions.
@@ -88,6 +89,8 @@ fn entry_order(states: [State], routes: [Route]) -> List<Size> {
 
 // The states on the way to the target, and the initial states of everything else that's entered.
 fn entered_by(states: [State], route: Route) -> List<Size> {
+  proved require chart.is_tree(states)
+
   var entered = List<Size>(), pending: List<Substate> = [route.enters]
   while pending.pop() is some(state) {
     entered.push(state)

@@ -1,0 +1,85 @@
+// Why the check of each state's children shows that all the states form a tree.
+part of chart
+
+proof fn children_are_in_order(states: [State], outer: Size, earlier: Size, later: Size) {
+  require is_laid_out(states)
+    and outer < states.size
+    and earlier < later < states[outer].children.size
+  claim states[states[outer].children[earlier]].span.end <= states[outer].children[later]
+  decreases later
+
+  prove is_filled_by_children(states, outer)
+
+  if earlier < later - 1 {
+    children_are_in_order(states, outer, earlier, later - 1)
+    prove is_filled_by_children(states, states[outer].children[later - 1])
+  }
+}
+
+proof fn child_is_inside(states: [State], outer: Size, place: Size) {
+  require is_laid_out(states) and outer < states.size and place < states[outer].children.size
+  claim outer < states[outer].children[place] < states.size
+  claim states[states[outer].children[place]].span.end <= states[outer].span.end
+
+  children = states[outer].children
+  prove is_filled_by_children(states, outer) and is_filled_by_children(states, children[0])
+  prove is_filled_by_children(states, children[children.size - 1])
+  if place > 0 { children_are_in_order(states, outer, 0, place) }
+  if place < children.size - 1 {
+    children_are_in_order(states, outer, place, children.size - 1)
+  }
+}
+
+// `inner` is within the child at `place` or a later one.
+proof fn spans_nest(states: [State], outer: Size, inner: Size, place: Size) {
+  require is_laid_out(states) and outer < states.size and place < states[outer].children.size
+  require states[outer].children[place] <= inner < states[outer].span.end
+  claim inner < states.size and states[inner].span.end <= states[outer].span.end
+  claim states[inner].parent is some(parent)
+    and parent >= outer
+    and is_inside(states, inner, parent)
+    and states[parent].children.has(inner)
+  decreases (states.size - outer, states[outer].children.size - place)
+
+  child = states[outer].children[place]
+  child_is_inside(states, outer, place)
+  prove is_filled_by_children(states, outer) and is_filled_by_children(states, child)
+  if inner >= states[child].span.end {
+    spans_nest(states, outer, inner, place + 1)
+  } else if inner > child {
+    spans_nest(states, child, inner, 0)
+  }
+}
+
+proof fn layout_is_tree(states: [State]) {
+  require is_laid_out(states)
+  claim is_tree(states)
+
+  prove every at in 1..states.size {
+    states[at].parent is some(parent)
+      and is_inside(states, at, parent)
+      and states[parent].children.has(at)
+  } by {
+    prove is_filled_by_children(states, root)
+    spans_nest(states, root, at, 0)
+  }
+
+  prove every outer in 0..states.size {
+    every inner in outer + 1..states[outer].span.end {
+      states[inner].span.end <= states[outer].span.end and parent_of(states, inner) >= outer
+    }
+  } by {
+    prove is_filled_by_children(states, outer)
+    spans_nest(states, outer, inner, 0)
+  }
+
+  prove every at in 0..states.size {
+    every later in 0..states[at].children.size {
+      every earlier in 0..later { states[at].children[earlier] < states[at].children[later] }
+    }
+  } by {
+    children_are_in_order(states, at, earlier, later)
+    child_is_inside(states, at, earlier)
+    prove is_filled_by_children(states, states[at].children[earlier])
+  }
+}
