@@ -70,10 +70,18 @@ pub type Chart {
   pub readonly actions: List<Text>,
 }
   claim is_tree(@states)
+  claim every transition in @transitions {
+    transition.source.first < @states.size
+      and transition.source == @states[transition.source.first].span
+      and if transition.route is some(route) { is_route(@states, transition.source.first, route) }
+  }
 
 // The states' spans, parents, children and kinds all describe the same tree.
 pub spec fn is_tree(states: [State]) -> Bool {
   is_laid_out(states)
+    and (every at in 0..states.size {
+      states[at].span.first == at and states[at].span.end <= states.size
+    })
     and (every at in 1..states.size {
       states[at].parent is some(parent)
         and is_inside(states, at, parent)
@@ -157,6 +165,11 @@ pub fn Chart.add_transition(
   target: Substate?,
   take actions: List<Size>,
 ) {
+  claim @states == old @states and @transitions.size == old @transitions.size + 1
+  claim @transitions.last() is some(added)
+    and added.source.first == source
+    and added.route?.target == target
+
   route = target.map(state => route_between(@states, source, state))
   @transitions.push(Transition {
     line,
@@ -195,8 +208,38 @@ pub fn child_toward(states: [State], outer: Size, inner: Size) -> Substate {
   children[place]
 }
 
+// Whether a state around a transition's source or target stays active while it's taken. The chart
+// always does. Another has to have both inside it, and if it's parallel, in one of its regions.
+pub spec fn stays_active(states: [State], source: Int, target: Int, state: Int) -> Bool {
+  state == root
+    or (is_inside(states, source, state)
+      and is_inside(states, target, state)
+      and (states[state].kind is not :parallel or any region in states[state].children {
+        is_within(states, source, region) and is_within(states, target, region)
+      }))
+}
+
+// On each side, a route crosses the outermost state that doesn't stay active. The chart's own
+// transition leaves all that's inside it.
+pub spec fn is_route(states: [State], source: Int, route: Route) -> Bool {
+  (left, entered) = (route.leaves.first, route.enters)
+  is_within(states, route.target, entered)
+    and not stays_active(states, source, route.target, entered)
+    and stays_active(states, source, route.target, parent_of(states, entered))
+    and if source == root {
+      left == root + 1 and route.leaves.end == states.size
+    } else {
+      is_within(states, source, left)
+        and route.leaves == states[left].span
+        and not stays_active(states, source, route.target, left)
+        and parent_of(states, left) == parent_of(states, entered)
+    }
+}
+
 fn route_between(states: [State], source: Size, target: Substate) -> Route {
   proved require is_tree(states)
+  require source < states.size and target < states.size
+  claim result.target == target and is_route(states, source, result)
 
   // The chart's own transition leaves whatever is active inside it, even if the target is there.
   if source == root {
@@ -205,12 +248,23 @@ fn route_between(states: [State], source: Size, target: Substate) -> Route {
   }
 
   var common = source
+  proof children_are_inside(states, source)
   while not states[common].span.has(target) {
+    invariant is_within(states, source, common)
+    invariant every child in states[common].children {
+      not (is_within(states, source, child) and is_within(states, target, child))
+    }
+
+    proof siblings_are_apart(states, common)
     common = states[common].parent else panic("the root has every state")
   }
 
   // A region can't be left while its siblings stay, so crossing to another restarts them all.
   if common == source or common == target or states[common].kind is :parallel {
+    prove common != root and is_within(states, target, common)
+    prove is_inside(states, common, parent_of(states, common))
+      and states[parent_of(states, common)].children.has(common)
+    prove stays_active(states, source, target, parent_of(states, common))
     return Route { target, leaves: states[common].span, enters: common }
   }
 

@@ -55,6 +55,12 @@ proof fn layout_is_tree(states: [State]) {
   require is_laid_out(states)
   claim is_tree(states)
 
+  prove every at in 0..states.size {
+    states[at].span.first == at and states[at].span.end <= states.size
+  } by {
+    prove is_filled_by_children(states, at)
+  }
+
   prove every at in 1..states.size {
     states[at].parent is some(parent)
       and is_inside(states, at, parent)
@@ -82,4 +88,22 @@ proof fn layout_is_tree(states: [State]) {
     child_is_inside(states, at, earlier)
     prove is_filled_by_children(states, states[at].children[earlier])
   }
+}
+
+pub proof fn children_are_inside(states: [State], outer: Size) {
+  require is_tree(states) and outer < states.size
+  claim every child in states[outer].children {
+    child < states.size and is_inside(states, child, outer) and parent_of(states, child) == outer
+  }
+
+  prove is_filled_by_children(states, outer)
+}
+
+pub proof fn siblings_are_apart(states: [State], state: Size) {
+  require is_tree(states) and root < state < states.size
+  claim every sibling in states[parent_of(states, state)].children {
+    sibling == state or states[sibling].span.end <= state or states[state].span.end <= sibling
+  }
+
+  children_are_inside(states, parent_of(states, state))
 }
