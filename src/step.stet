@@ -1,6 +1,8 @@
 // What taking some transitions does to a combination of states: which states exit and enter, and
 // in what order the actions run.
-import ./chart { Chart, Route, State, Substate }
+part proofs/step
+
+import ./chart { Chart, Route, State, is_inside, is_rising, is_tree, is_within, parent_of }
 
 // The active states, parents included, in rising order.
 pub type Combination = List<Size>
@@ -42,10 +44,6 @@ fn routes_of(source: Chart, taken: [Size]) -> List<Route> {
   taken.filter_map(transition => source.transitions[transition].route)
 }
 
-spec fn is_inside(states: [State], inner: Int, outer: Int) -> Bool {
-  states.get(outer) is some(around) and outer < inner < around.span.end
-}
-
 // No state comes before a state around it.
 spec fn is_outside_in(states: [State], entries: [Size]) -> Bool {
   every later in 0..entries.size {
@@ -76,7 +74,7 @@ fn exit_order(states: [State], active: [Size], routes: [Route]) -> List<Size> {
 }
 
 fn entry_order(states: [State], routes: [Route]) -> List<Size> {
-  proved require chart.is_tree(states)
+  proved require is_tree(states)
   claim is_outside_in(states, result)
 
   // No transition runs the chart's own entry actions.
@@ -87,22 +85,77 @@ fn entry_order(states: [State], routes: [Route]) -> List<Size> {
   entries
 }
 
-// The states on the way to the target, and the initial states of everything else that's entered.
-fn entered_by(states: [State], route: Route) -> List<Size> {
-  proved require chart.is_tree(states)
+// A route enters its outermost state, and then the chosen children of each state that it enters.
+pub spec fn is_entered(states: [State], route: Route, state: Int) -> Bool {
+  decreases state
 
-  var entered = List<Size>(), pending: List<Substate> = [route.enters]
-  while pending.pop() is some(state) {
-    entered.push(state)
-    match states[state].kind {
-      :simple => {}
-      :parallel => pending.extend(states[state].children)
-      :compound(_) if state != route.target and states[state].span.has(route.target) => {
-        pending.push(chart.child_toward(states, state, route.target))
-      }
-      :compound(initial) => pending.push(initial)
+  if state <= route.enters { return state == route.enters }
+  parent = parent_of(states, state)
+  0 <= parent < state
+    and is_chosen(states, route.target, state)
+    and is_entered(states, route, parent)
+}
+
+// A parallel state enters all its regions. Another enters its child on the way to the target, or if
+// the target isn't inside it, its initial one.
+pub spec fn is_chosen(states: [State], target: Int, child: Int) -> Bool {
+  parent = parent_of(states, child)
+  0 <= parent < states.size and match states[parent].kind {
+    :simple => false
+    :parallel => true
+    :compound(initial) => if is_inside(states, target, parent) {
+      is_within(states, target, child)
+    } else {
+      child == initial
     }
+  }
+}
+
+pub spec fn has_no_repeats(numbers: [Int]) -> Bool {
+  every later in 0..numbers.size {
+    every earlier in 0..later { numbers[earlier] != numbers[later] }
+  }
+}
+
+fn entered_by(states: [State], route: Route) -> List<Size> {
+  proved require is_tree(states)
+  claim has_no_repeats(result)
+  claim every state in result { is_entered(states, route, state) }
+  claim every state in 0..states.size {
+    if is_entered(states, route, state) { result.has(state) }
+  }
+
+  var entered: List<Size> = [route.enters], done = 0
+  while done < entered.size {
+    invariant is_partly_entered(states, route, entered, done)
+
+    children = chosen_children(states, entered[done], route.target)
+    proof enter_children(states, route, entered, done, children)
+    entered += children
+    done += 1
+  }
+
+  prove every state in 0..states.size {
+    if is_entered(states, route, state) { entered.has(state) }
+  } by {
+    all_are_entered(states, route, entered, state)
   }
 
   entered
+}
+
+fn chosen_children(states: [State], state: Size, target: Size) -> List<Size> {
+  proved require is_tree(states)
+  require state < states.size
+  claim are_chosen_children(states, state, target, result)
+
+  proof chart.children_are_inside(states, state)
+  match states[state].kind {
+    :simple => []
+    :parallel => states[state].children.map(region => Size(region))
+    :compound(_) if state != target and states[state].span.has(target) => {
+      [chart.child_toward(states, state, target)]
+    }
+    :compound(initial) => [initial]
+  }
 }
