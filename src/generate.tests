@@ -1,3 +1,4 @@
+import random
 import ./device
 import ./model
 
@@ -63,6 +64,42 @@ test "the chart's own entry actions run only at the start, and its exit actions 
         expect not actions.has("boot") and not actions.has("halt")
       }
     }
+  }
+}
+
+// Follows the entry and exit actions of a loud chart, as a device that switches things on and off.
+fn follow(shape: model.Model, edit active: Set<Int>, actions: [Text]) {
+  for action in actions {
+    if action.strip_prefix("in")?.to_int() is some(mode) {
+      expect not active.has(mode)
+        and (shape.parent(mode).map(parent => active.has(parent)) else true)
+      active.add(mode)
+    } else if action.strip_prefix("out")?.to_int() is some(mode) {
+      expect active.has(mode) and not active.any(other => shape.parent(other) == mode)
+      _ = active.swap_remove(mode)
+    }
+  }
+
+  expect active.has(0)
+  for mode in active {
+    expect active.count(other => shape.parent(other) == mode) == shape.active_children(mode)
+  }
+}
+
+// This too uses only the chart's shape, and none of the model's rules for a transition.
+test "entries and exits pair up, and leave on just the states that the table names" (seed: u32) {
+  shape = model.random_model(Int(seed) * 2)
+  text = shape.text()
+  output = generate(text, :code_and_table).text
+  (running, numbers) = (device.load(output, "S0"), read_table(output, text))
+  events = model.events.filter(event => text.contains("on {event}"))
+  var rng = random.new(seed), active = Set<Int>(), call = running.call("start", -1, [])
+  for _ in 0..100 {
+    follow(shape, edit active, call.actions)
+    expect numbers.get(shape.innermost(active)) == call.state
+
+    answers = model.guards.filter(_ => rng.below(2) == 0)
+    call = running.call("on_{events[rng.below(events.size)]}", call.state, answers)
   }
 }
 

@@ -100,6 +100,14 @@ pub fn Model.text(self, number: Int = 0) -> Text {
   text + "}\n"
 }
 
+pub fn Model.parent(self, number: Int) -> Int? { @modes[number].parent }
+
+// How many children a mode has active while it's active itself.
+pub fn Model.active_children(self, number: Int) -> Int {
+  mode = @modes[number]
+  if mode.is_parallel { mode.children.size } else { min(mode.children.size, 1) }
+}
+
 pub data Run { active: Set<Int> = Set(), actions: List<Text> = [] }
 
 // The names of the active states that have no children, sorted.

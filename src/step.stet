@@ -1,47 +1,196 @@
 // What taking some transitions does to a combination of states: which states exit and enter, and
 // in what order the actions run.
-part proofs/step
+part proofs/entering, proofs/routes, proofs/legal
 
 import ./chart { Chart, Route, State, is_inside, is_rising, is_tree, is_within, parent_of }
+import ./priority
 
 // The active states, parents included, in rising order.
 pub type Combination = List<Size>
 
 pub data Step { actions: List<Size>, next: Combination }
 
+// The chart is active, and so is each active state's parent. An active parallel state has all its
+// regions active, and an active compound state just one of its children.
+pub spec fn is_legal(states: [State], active: [Int]) -> Bool {
+  is_rising(active)
+    and active.has(chart.root)
+    and (every state in active {
+      0 <= state < states.size and (state == chart.root or active.has(parent_of(states, state)))
+    })
+    and (every state in active { has_its_children(states, active, state) })
+    and (every one in active {
+      every other in active {
+        if one != other and parent_of(states, one) == parent_of(states, other) {
+          is_parallel(states, parent_of(states, one))
+        }
+      }
+    })
+}
+
+spec fn has_its_children(states: [State], active: [Int], state: Int) -> Bool {
+  0 <= state < states.size and match states[state].kind {
+    :simple => true
+    :parallel => every region in states[state].children { active.has(region) }
+    :compound(_) => any child in active { parent_of(states, child) == state }
+  }
+}
+
+spec fn is_parallel(states: [State], state: Int) -> Bool {
+  0 <= state < states.size and states[state].kind is :parallel
+}
+
+// The transitions belong to active states, and no two of them clash.
+pub spec fn can_take(source: Chart, active: [Size], taken: [Size]) -> Bool {
+  is_legal(source.states, active)
+    and (every number in taken {
+      number < source.transitions.size and active.has(source.transitions[number].source.first)
+    })
+    and (every later in 0..taken.size {
+      every earlier in 0..later {
+        not priority.do_clash(source.transitions, taken[earlier], taken[later])
+      }
+    })
+}
+
+// All the exits come first, then the transitions' own actions, and then all the entries.
+pub spec fn actions_of(source: Chart, active: [Size], taken: [Size]) -> [Size] {
+  exits_of(active, routes_in(source, taken))
+      .flat_map(state => source.states.get(state)?.on_exit else [])
+    + taken.flat_map(number => source.transitions.get(number)?.actions else [])
+    + entries_of(source.states, routes_in(source, taken))
+      .flat_map(state => source.states.get(state)?.on_entry else [])
+}
+
+pub spec fn next_of(source: Chart, active: [Size], taken: [Size]) -> [Int] {
+  range_list(0, source.states.size)
+    .filter(state => is_next(source.states, active, routes_in(source, taken), state))
+}
+
+spec fn routes_in(source: Chart, taken: [Size]) -> [Route] {
+  taken.filter_map(number => source.transitions.get(number)?.route)
+}
+
+spec fn exits_of(active: [Size], routes: [Route]) -> [Size] {
+  active.filter(state => is_left_by(routes, state)).reversed()
+}
+
+spec fn entries_of(states: [State], routes: [Route]) -> [Int] {
+  range_list(0, states.size).filter(state => is_entered_by(states, routes, state))
+}
+
+spec fn is_left_by(routes: [Route], state: Int) -> Bool {
+  any route in routes { route.leaves.first <= state < route.leaves.end }
+}
+
+spec fn is_entered_by(states: [State], routes: [Route], state: Int) -> Bool {
+  any route in routes { is_entered(states, route, state) }
+}
+
+spec fn is_next(states: [State], active: [Int], routes: [Route], state: Int) -> Bool {
+  (active.has(state) and not is_left_by(routes, state)) or is_entered_by(states, routes, state)
+}
+
 pub fn start(source: Chart) -> Step {
-  claim is_outside_in(source.states, result.next)
+  claim is_legal(source.states, result.next) and is_outside_in(source.states, result.next)
+  claim result.actions == result.next.flat_map(state => source.states[state].on_entry)
+
+  // Every active compound state is in its initial child.
+  claim every state in result.next {
+    if source.states[state].kind is :compound(initial) { result.next.has(initial) }
+  }
 
   :compound(initial) = source.states[chart.root].kind else panic("a chart has a state inside it")
   route = Route { target: initial, leaves: source.states[initial].span, enters: initial }
   entries: List<Size> = [chart.root] + entry_order(source.states, [route])
+  proof start_is_legal(source.states, route, entries[1..])
   Step { actions: entries.flat_map(state => source.states[state].on_entry), next: entries }
 }
 
 pub fn step(source: Chart, active: [Size], taken: [Size]) -> Step {
-  // All the exits come first, then the transitions' own actions, and then all the entries.
-  claim result.actions
-    == exit_order(source.states, active, routes_of(source, taken))
-        .flat_map(state => source.states[state].on_exit)
-      + taken.flat_map(transition => source.transitions[transition].actions)
-      + entry_order(source.states, routes_of(source, taken))
-        .flat_map(state => source.states[state].on_entry)
+  spec is_possible = can_take(source, active, taken)
+  claim if is_possible { result.actions == actions_of(source, active, taken) }
+  claim if is_possible { result.next == next_of(source, active, taken) }
+
+  // It ends in a legal combination, in which every transition's target is active.
+  claim if is_possible { is_legal(source.states, result.next) }
+  claim if is_possible {
+    every number in taken {
+      if source.transitions[number].route is some(route) { result.next.has(route.target) }
+    }
+  }
+
+  // No state is entered while it's still active.
+  claim if is_possible {
+    every state in active {
+      if is_entered_by(source.states, routes_in(source, taken), state) {
+        is_left_by(routes_in(source, taken), state)
+      }
+    }
+  }
 
   routes = routes_of(source, taken)
   exits = exit_order(source.states, active, routes)
+  proof if is_possible {
+    routes_fit(source, active, taken)
+    entries_are_new(source.states, active, routes)
+  }
+
   entries = entry_order(source.states, routes)
 
   actions = exits.flat_map(state => source.states[state].on_exit)
     + taken.flat_map(transition => source.transitions[transition].actions)
     + entries.flat_map(state => source.states[state].on_entry)
 
-  var next = active.filter(state => not is_left(state, routes)) + entries
-  next.sort()
+  prove if is_possible { actions == actions_of(source, active, taken) } by {
+    lists_in_order(
+      entries,
+      source.states.size,
+      state => is_entered_by(source.states, routes, state),
+    )
+    prove entries == entries_of(source.states, routes) and exits == exits_of(active, routes)
+    prove exits.flat_map(state => source.states[state].on_exit)
+      == exits.flat_map(state => source.states.get(state)?.on_exit else [])
+    prove taken.flat_map(number => source.transitions[number].actions)
+      == taken.flat_map(number => source.transitions.get(number)?.actions else [])
+    prove entries.flat_map(state => source.states[state].on_entry)
+      == entries_of(source.states, routes)
+        .flat_map(state => source.states.get(state)?.on_entry else [])
+  }
+
+  next = combination_after(active, routes, entries)
+  proof if is_possible {
+    lists_in_order(next, source.states.size, state => is_next(source.states, active, routes, state))
+    step_is_legal(source.states, active, routes, next)
+    prove every route in routes { is_entered(source.states, route, route.target) } by {
+      target_is_entered(source.states, route, route.target)
+    }
+  }
+
   Step { actions, next }
 }
 
 fn routes_of(source: Chart, taken: [Size]) -> List<Route> {
+  claim result == routes_in(source, taken)
+
   taken.filter_map(transition => source.transitions[transition].route)
+}
+
+fn combination_after(active: [Size], routes: [Route], entries: [Size]) -> Combination {
+  claim every state: Size {
+    result.has(state)
+      == ((active.has(state) and not is_left_by(routes, state)) or entries.has(state))
+  }
+
+  claim if is_rising(active)
+      and is_rising(entries)
+      and every state in entries { is_left_by(routes, state) or not active.has(state) } {
+    is_rising(result)
+  }
+
+  var next = active.filter(state => not is_left(state, routes)) + entries
+  next.sort()
+  next
 }
 
 // No state comes before a state around it.
@@ -64,11 +213,18 @@ fn exit_order(states: [State], active: [Size], routes: [Route]) -> List<Size> {
     every earlier in 0..later { not is_inside(states, result[later], result[earlier]) }
   }
 
+  claim if is_rising(active) { result == exits_of(active, routes) }
+
   // No transition runs the chart's own exit actions.
   claim not result.has(chart.root)
 
   var exits = active.filter(state => is_left(state, routes))
+  prove exits == active.filter(state => is_left_by(routes, state))
   exits.sort()
+  prove if is_rising(active) { exits == active.filter(state => is_left_by(routes, state)) } by {
+    permutation_sorted(exits, active.filter(state => is_left_by(routes, state)), (a, b) => a < b)
+  }
+
   exits.reverse()
   exits
 }
@@ -76,11 +232,34 @@ fn exit_order(states: [State], active: [Size], routes: [Route]) -> List<Size> {
 fn entry_order(states: [State], routes: [Route]) -> List<Size> {
   proved require is_tree(states)
   claim is_outside_in(states, result)
+  claim every state in result { state < states.size and is_entered_by(states, routes, state) }
+  claim every state in 0..states.size {
+    if is_entered_by(states, routes, state) { result.has(state) }
+  }
+
+  claim if enter_apart(states, routes) { is_rising(result) }
 
   // No transition runs the chart's own entry actions.
   claim not result.has(chart.root)
 
-  var entries = routes.flat_map(route => entered_by(states, route))
+  var entries = List<Size>()
+  for at, route in routes {
+    invariant every state in entries {
+      chart.root < state < states.size
+        and any done in 0..at { is_entered(states, routes[done], state) }
+    }
+
+    invariant every done in 0..at {
+      every state in 0..states.size {
+        if is_entered(states, routes[done], state) { entries.has(state) }
+      }
+    }
+
+    invariant if enter_apart(states, routes) { has_no_repeats(entries) }
+
+    entries += entered_by(states, route)
+  }
+
   entries.sort()
   entries
 }
@@ -120,7 +299,10 @@ pub spec fn has_no_repeats(numbers: [Int]) -> Bool {
 fn entered_by(states: [State], route: Route) -> List<Size> {
   proved require is_tree(states)
   claim has_no_repeats(result)
-  claim every state in result { is_entered(states, route, state) }
+  claim every state in result {
+    route.enters <= state < states.size and is_entered(states, route, state)
+  }
+
   claim every state in 0..states.size {
     if is_entered(states, route, state) { result.has(state) }
   }
@@ -128,6 +310,7 @@ fn entered_by(states: [State], route: Route) -> List<Size> {
   var entered: List<Size> = [route.enters], done = 0
   while done < entered.size {
     invariant is_partly_entered(states, route, entered, done)
+    invariant every at in 0..done { entered[at] < states.size }
 
     children = chosen_children(states, entered[done], route.target)
     proof enter_children(states, route, entered, done, children)

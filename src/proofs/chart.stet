@@ -107,3 +107,18 @@ pub proof fn siblings_are_apart(states: [State], state: Size) {
 
   children_are_inside(states, parent_of(states, state))
 }
+
+pub proof fn only_simple_is_childless(states: [State], state: Size) {
+  require is_tree(states) and state < states.size
+  claim (states[state].kind is :simple) == (states[state].span.end == state + 1)
+  claim if states[state].kind is :compound(initial) {
+    initial < states.size and parent_of(states, initial) == state
+  }
+
+  prove is_filled_by_children(states, state)
+
+  children_are_inside(states, state)
+  if not states[state].children.is_empty() {
+    prove is_inside(states, states[state].children[0], state)
+  }
+}

@@ -1,0 +1,148 @@
+// Why a route enters the right states.
+part of step
+
+spec fn are_chosen_children(states: [State], state: Int, target: Int, children: [Int]) -> Bool {
+  has_no_repeats(children)
+    and (every child in children {
+      state < child < states.size
+        and parent_of(states, child) == state
+        and is_chosen(states, target, child)
+    })
+    and (every child in 0..states.size {
+      if parent_of(states, child) == state and is_chosen(states, target, child) {
+        children.has(child)
+      }
+    })
+}
+
+// Besides the route's outermost state, `entered` has just the chosen children of its first `done`.
+spec fn is_partly_entered(states: [State], route: Route, entered: [Int], done: Int) -> Bool {
+  0 <= done <= entered.size
+    and entered.size > 0
+    and entered[0] == route.enters
+    and has_no_repeats(entered)
+    and (every state in entered { state >= route.enters and is_entered(states, route, state) })
+    and (every at in 1..entered.size {
+      any earlier in 0..done { entered[earlier] == parent_of(states, entered[at]) }
+    })
+    and (every at in 0..done {
+      every child in 0..states.size {
+        if parent_of(states, child) == entered[at] and is_chosen(states, route.target, child) {
+          entered.has(child)
+        }
+      }
+    })
+}
+
+proof fn enter_children(states: [State], route: Route, entered: [Int], done: Int, children: [Int]) {
+  require is_partly_entered(states, route, entered, done) and done < entered.size
+  require are_chosen_children(states, entered[done], route.target, children)
+  claim is_partly_entered(states, route, entered + children, done + 1)
+
+  prove every child in children { not entered.has(child) }
+  prove every child in children { is_entered(states, route, child) }
+}
+
+proof fn all_are_entered(states: [State], route: Route, entered: [Int], state: Int) {
+  require is_partly_entered(states, route, entered, entered.size)
+  require is_entered(states, route, state)
+  claim entered.has(state)
+  decreases state
+
+  if state > route.enters {
+    all_are_entered(states, route, entered, parent_of(states, state))
+  }
+}
+
+proof fn target_is_entered(states: [State], route: Route, state: Int) {
+  require is_tree(states)
+    and is_within(states, state, route.enters)
+    and is_within(states, route.target, state)
+  claim is_entered(states, route, state)
+  decreases state
+
+  if state > route.enters {
+    parent = parent_of(states, state)
+    prove is_inside(states, state, parent) and is_inside(states, route.target, parent)
+    chart.only_simple_is_childless(states, parent)
+    target_is_entered(states, route, parent)
+  }
+}
+
+proof fn has_chosen_child(states: [State], target: Int, state: Int) {
+  require is_tree(states) and 0 <= state < states.size and states[state].kind is :compound(_)
+  claim any child in state + 1..states.size {
+    parent_of(states, child) == state and is_chosen(states, target, child)
+  }
+
+  decreases target
+
+  chart.only_simple_is_childless(states, state)
+  if is_inside(states, target, state) {
+    if parent_of(states, target) == state {
+      prove is_chosen(states, target, target)
+    } else {
+      has_chosen_child(states, parent_of(states, target), state)
+      prove every child in state + 1..states.size {
+        if parent_of(states, child) == state
+            and is_chosen(states, parent_of(states, target), child) {
+          is_chosen(states, target, child)
+        }
+      }
+    }
+  } else if states[state].kind is :compound(initial) {
+    prove is_chosen(states, target, initial)
+  }
+}
+
+// An entered state gets all its regions, or one of its children.
+proof fn children_are_entered(states: [State], route: Route, state: Int) {
+  require is_tree(states) and 0 <= state < states.size and is_entered(states, route, state)
+  claim if is_parallel(states, state) {
+    every region in states[state].children {
+      region < states.size and is_entered(states, route, region)
+    }
+  }
+
+  claim if states[state].kind is :compound(_) {
+    any child in 0..states.size {
+      parent_of(states, child) == state and is_entered(states, route, child)
+    }
+  }
+
+  chart.children_are_inside(states, state)
+  if states[state].kind is :compound(_) {
+    has_chosen_child(states, route.target, state)
+    prove every child in state + 1..states.size {
+      if parent_of(states, child) == state and is_chosen(states, route.target, child) {
+        is_entered(states, route, child)
+      }
+    }
+  }
+}
+
+// One route chooses only one child of a compound state.
+proof fn one_child_is_entered(states: [State], route: Route, a: Int, b: Int) {
+  require is_tree(states) and is_entered(states, route, a) and is_entered(states, route, b)
+  require 0 < a < b < states.size and parent_of(states, a) == parent_of(states, b)
+  claim is_parallel(states, parent_of(states, a))
+
+  prove a > route.enters
+    and is_chosen(states, route.target, a)
+    and is_chosen(states, route.target, b)
+  prove not is_inside(states, b, a)
+}
+
+proof fn lists_in_order(list: [Int], end: Int, is_wanted: fn(Int) -> Bool) {
+  require is_rising(list) and end >= 0
+  require every number in list { 0 <= number < end and is_wanted(number) }
+  require every number in 0..end {
+    if is_wanted(number) { list.has(number) }
+  }
+
+  claim list == range_list(0, end).filter(is_wanted)
+
+  all = range_list(0, end)
+  prove every number in list { all[number] == number and all.filter(is_wanted).has(number) }
+  same_members_sorted(list, all.filter(is_wanted), (a, b) => a < b)
+}
