@@ -13,6 +13,10 @@ pub type Diagrams<T: Key + Copy> { pub readonly nodes: List<Node<T>>, numbers: M
   claim is_ordered(@nodes)
   claim every node, number in @numbers { number < @nodes.size and @nodes[number] == node }
 
+// One diagram that's kept by itself, and can't grow.
+pub type Diagram<T: Key + Copy> { pub readonly nodes: List<Node<T>>, pub readonly top: Size }
+  claim is_ordered(@nodes) and @top < @nodes.size
+
 // A test comes after both its branches, which differ, and which only test later guards.
 pub spec fn is_ordered<T: Key + Copy>(nodes: [Node<T>]) -> Bool {
   every at, node in nodes {
@@ -312,6 +316,63 @@ pub fn Diagrams.add_all_changed<T: Key + Copy + Owned, U: Key + Copy>(
   }
 
   copies
+}
+
+pub fn Diagrams.into_diagram(take self, top: Size) -> Diagram<T> {
+  require top < @nodes.size
+  claim result.nodes == (old self).nodes and result.top == top
+
+  Diagram { nodes: @nodes, top }
+}
+
+// The position of the leaf that a diagram ends at.
+pub spec fn leaf_at<T: Key + Copy>(nodes: [Node<T>], at: Size, answers: Answers) -> Size {
+  decreases at
+  claim result <= at
+  claim if result_at(nodes, at, answers) is some(value) {
+    result < nodes.size and nodes[result] is :leaf(found) and found == value
+  }
+
+  if nodes.get(at) is some(:test(test)) {
+    branch = if answers.has(test.guard) { test.yes } else { test.no }
+    if branch < at { return leaf_at(nodes, branch, answers) }
+  }
+
+  at
+}
+
+// Copies a diagram, and gives each of its leaves the result at that position in `results`.
+pub fn Diagrams.add_with_results<T: Key + Copy + Owned, U: Key + Copy>(
+  edit self,
+  shape: Diagram<U>,
+  results: [T?],
+) -> Size {
+  require results.size == shape.nodes.size
+  claim extends(@nodes, old @nodes) and result < @nodes.size
+  claim every answers: Answers {
+    result_at(@nodes, result, answers) == results[leaf_at(shape.nodes, shape.top, answers)]
+  }
+
+  var copies = List<Size>()
+  for at, node in shape.nodes {
+    invariant extends(@nodes, old @nodes) and copies.size == at
+    invariant every original, copied in copies {
+      starts_no_earlier(@nodes, copied, shape.nodes, original)
+    }
+
+    invariant every original, copied in copies {
+      every answers: Answers {
+        result_at(@nodes, copied, answers) == results[leaf_at(shape.nodes, original, answers)]
+      }
+    }
+
+    copies.push(match node {
+      :leaf(_) => @leaf(results[at] else panic("every leaf has a result"))
+      :test(test) => @test(test.guard, copies[test.yes], copies[test.no])
+    })
+  }
+
+  copies[shape.top]
 }
 
 // Lists a diagram's nodes once each, with a test after its branches, and the `yes` side first.

@@ -1,8 +1,10 @@
 // Finds every combination of states that a chart can reach, and what each event does there.
-import ./chart { Chart }
-import ./diagram { Diagrams }
+part proofs/flatten
+
+import ./chart { Answers, Chart }
+import ./diagram { Diagrams, Node, result_at }
 import ./machine { Machine, Outcome }
-import ./priority
+import ./priority { Decision }
 import ./step { Combination }
 
 pub data Flattened {
@@ -11,61 +13,113 @@ pub data Flattened {
   is_taken: List<Bool>,             // Whether each of the chart's transitions is ever taken.
 }
 
-// Numbers lists in the order in which they're first seen.
-type Numbering { lists: List<List<Size>> = [], numbers: Map<List<Size>, Size> = Map() }
+// What the chart asks for: the event takes the right ones of the active states' transitions, which
+// run `actions` and lead to `next`.
+pub spec fn is_reaction(
+  source: Chart,
+  active: [Size],
+  event: Int,
+  answers: Answers,
+  actions: [Size],
+  next: [Size],
+) -> Bool {
+  opaque
 
-fn Numbering.number(edit self, list: [Size]) -> Size {
-  if @numbers.get(list) is some(number) { return number }
-
-  number = @lists.size
-  @numbers[copy list] = number
-  @lists.push(copy list)
-  number
+  any taken: List<Size> {
+    priority.is_right_choice(
+      source.transitions,
+      candidates_of(source, active, event),
+      answers,
+      taken,
+    )
+      and actions == step.actions_of(source, active, taken)
+      and next == step.next_of(source, active, taken)
+  }
 }
 
-// Which transitions are taken, for each answer of the guards. That depends only on which ones the
-// active states have for the event, so many combinations share a decision.
-type Decisions { diagrams: Diagrams<List<Size>>, by_candidates: Map<List<Size>, Size> }
+spec fn candidates_of(source: Chart, active: [Size], event: Int) -> [Int] {
+  range_list(0, source.transitions.size)
+    .filter(number => is_candidate(source, active, event, number))
+}
 
-fn Decisions.decide(edit self, source: Chart, candidates: [Size]) -> Size {
-  if @by_candidates.get(candidates) is some(decision) { return decision }
+spec fn is_candidate(source: Chart, active: [Size], event: Int, number: Int) -> Bool {
+  0 <= number < source.transitions.size
+    and source.transitions[number].event == event
+    and active.has(source.transitions[number].source.first)
+}
 
-  decision = priority.decide(edit @diagrams, source.transitions, candidates)
-  @by_candidates[copy candidates] = decision
-  decision
+// For all answers of the guards, the diagram `top` gives the chart's reaction to the event, and
+// leads to a legal combination.
+pub spec fn reacts_rightly(
+  source: Chart,
+  combinations: [Combination],
+  sequences: [List<Size>],
+  nodes: [Node<Outcome>],
+  state: Int,
+  event: Int,
+  top: Size,
+) -> Bool {
+  0 <= state < combinations.size and top < nodes.size and every answers: Answers {
+    result_at(nodes, top, answers) is some(outcome)
+      and outcome.sequence < sequences.size
+      and outcome.next < combinations.size
+      and step.is_legal(source.states, combinations[outcome.next])
+      and is_reaction(
+        source,
+        combinations[state],
+        event,
+        answers,
+        sequences[outcome.sequence],
+        combinations[outcome.next],
+      )
+  }
 }
 
 pub fn flatten(source: Chart) -> Flattened {
-  var by_state = List.filled(source.states.size, List<Size>())
-  for number, transition in source.transitions { by_state[transition.source.first].push(number) }
+  spec flat = result.machine
 
+  // No combination is listed twice. The first is the start, which is legal.
+  claim result.combinations.all_distinct(active => active)
+  claim result.combinations.size > 0
+    and step.is_start(source, flat.start_actions, result.combinations[0])
+
+  // A legal one reacts to every event as the chart asks, so all that can be reached are listed.
+  claim flat.reactions.size == result.combinations.size
+  claim every state, row in flat.reactions {
+    row.size == source.events.size and every event, top in row {
+      if step.is_legal(source.states, result.combinations[state]) {
+        reacts_rightly(
+          source, result.combinations, flat.sequences, flat.diagrams.nodes, state, event, top,
+        )
+      }
+    }
+  }
+
+  by_state = transitions_by_state(source)
   start = step.start(source)
-  var combinations = Numbering {}, sequences = Numbering {}
-  _ = combinations.number(start.next)
-  _ = sequences.number([])  // This is machine.no_actions.
+  var search = Search {
+    diagrams: diagram.new(),
+    is_taken: List.filled(source.transitions.size, false),
+  }
 
-  var decisions = Decisions { diagrams: diagram.new(), by_candidates: Map() }
-  var diagrams = diagram.new<Outcome>(), reactions = List<List<Size>>()
-  var is_taken = List.filled(source.transitions.size, false)
-  while reactions.size < combinations.lists.size {
-    state = reactions.size
-    active = copy combinations.lists[state]
-    var by_event = List.filled(source.events.size, List<Size>())
-    for member in active {
-      for number in by_state[member] { by_event[source.transitions[number].event].push(number) }
+  _ = search.combinations.number(start.next)
+  _ = search.sequences.number([])  // This is machine.no_actions.
+
+  var decisions = Map<List<Size>, Decision>(), reactions = List<List<Size>>()
+  while reactions.size < search.combinations.lists.size {
+    invariant is_sound(search)
+      and search.combinations.lists.size > 0
+      and search.combinations.lists[0] == start.next
+    invariant are_decided(source, decisions)
+    invariant reactions.size <= search.combinations.lists.size
+    invariant every state, row in reactions {
+      is_right_row(source, search, state, row) and row.size == source.events.size
     }
 
-    ignored = diagrams.leaf(Outcome { sequence: machine.no_actions, next: state })
-    var row = List.filled(source.events.size, ignored)
-    for event, candidates in by_event {
-      if candidates.is_empty() { continue }
-
-      decision = decisions.decide(source, candidates)
-      row[event] = diagrams.add_changed(decisions.diagrams, decision, taken => {
-        for number in taken { is_taken[number] = true }
-        made = step.step(source, active, taken)
-        Outcome { sequence: sequences.number(made.actions), next: combinations.number(made.next) }
-      })
+    spec before = search
+    row = search.row_for(source, by_state, edit decisions, reactions.size)
+    prove every state, earlier in reactions { is_right_row(source, search, state, earlier) } by {
+      row_stays_right(source, before, search, state, earlier)
     }
 
     reactions.push(row)
@@ -74,11 +128,157 @@ pub fn flatten(source: Chart) -> Flattened {
   Flattened {
     machine: Machine {
       start_actions: start.actions,
-      sequences: sequences.lists,
-      diagrams,
+      sequences: search.sequences.lists,
+      diagrams: search.diagrams,
       reactions,
     },
-    combinations: combinations.lists,
-    is_taken,
+    combinations: search.combinations.lists,
+    is_taken: search.is_taken,
   }
+}
+
+fn transitions_by_state(source: Chart) -> List<List<Size>> {
+  claim is_by_state(source, result, source.transitions.size)
+
+  var by_state = List.filled(source.states.size, List<Size>())
+  for number, transition in source.transitions {
+    invariant is_by_state(source, by_state, number)
+
+    by_state[transition.source.first].push(number)
+  }
+
+  by_state
+}
+
+// The active states' transitions for each event.
+fn candidates_by_event(source: Chart, by_state: [List<Size>], active: [Size]) -> List<List<Size>> {
+  proved require is_by_state(source, by_state, source.transitions.size)
+  claim result.size == source.events.size
+  claim every event, candidates in result { are_candidates(source, active, event, candidates) }
+
+  var by_event = List.filled(source.events.size, List<Size>())
+  for at, member in active {
+    invariant by_event.size == source.events.size and are_all_candidates(source, active, by_event)
+    invariant every done in 0..at {
+      active[done] < by_state.size and are_filed(source, by_state[active[done]], by_event)
+    }
+
+    for place, number in by_state[member] {
+      invariant by_event.size == source.events.size and are_all_candidates(source, active, by_event)
+      invariant every done in 0..at { are_filed(source, by_state[active[done]], by_event) }
+      invariant are_filed(source, by_state[member][..place], by_event)
+
+      by_event[source.transitions[number].event].push(number)
+    }
+  }
+
+  by_event
+}
+
+// Numbers lists in the order in which they're first seen.
+type Numbering { lists: List<List<Size>> = [], numbers: Map<List<Size>, Size> = Map() }
+  claim every list, number in @numbers { number < @lists.size and @lists[number] == list }
+  claim every number, list in @lists { @numbers.get(list) == number }
+
+fn Numbering.number(edit self, list: [Size]) -> Size {
+  claim result < @lists.size and @lists[result] == list
+  claim @lists == old @lists
+    or (result == old @lists.size and @lists.size == result + 1 and @lists[..result] == old @lists)
+
+  if @numbers.get(list) is some(number) { return number }
+
+  number = @lists.size
+  @numbers[copy list] = number
+  @lists.push(copy list)
+  number
+}
+
+// What has been found so far.
+type Search {
+  combinations: Numbering = Numbering {},
+  sequences: Numbering = Numbering {},
+  diagrams: Diagrams<Outcome>,
+  is_taken: List<Bool>,
+}
+
+// A combination's diagram for each event. Which transitions are taken depends only on which ones
+// the active states have for the event, so many combinations share one of the `decisions`.
+fn Search.row_for(
+  edit self,
+  source: Chart,
+  by_state: [List<Size>],
+  edit decisions: Map<List<Size>, Decision>,
+  state: Size,
+) -> List<Size> {
+  proved require is_sound(self) and are_decided(source, decisions)
+  proved require is_by_state(source, by_state, source.transitions.size)
+    and state < @combinations.lists.size
+  claim has_grown(self, old self) and are_decided(source, decisions)
+  claim result.size == source.events.size and is_right_row(source, self, state, result)
+
+  active = copy @combinations.lists[state]
+  ignored = @diagrams.leaf(Outcome { sequence: machine.no_actions, next: state })
+  var row = List<Size>()
+  for event, candidates in candidates_by_event(source, by_state, active) {
+    invariant has_grown(self, old self) and are_decided(source, decisions)
+    invariant row.size == event and is_right_row(source, self, state, row)
+    invariant ignored < @diagrams.nodes.size
+      and @diagrams.nodes[ignored] == :leaf(Outcome { sequence: machine.no_actions, next: state })
+
+    if candidates.is_empty() {
+      proof nothing_happens(source, self, state, event, ignored)
+      row.push(ignored)
+      continue
+    }
+
+    if not decisions.has(candidates) {
+      decisions[candidates] = priority.decide(source.transitions, candidates)
+    }
+
+    spec before = self
+    decision = decisions[candidates]
+    outcomes = @outcomes_of(source, active, decision)
+    spec stepped = self
+    top = @diagrams.add_with_results(decision, outcomes)
+    prove has_grown(self, before)
+    proof row_stays_right(source, before, self, state, row)
+    prove every at, node in decision.nodes { is_outcome(source, self, active, node, outcomes[at]) }
+    proof decision_is_followed(source, self, state, event, candidates, decision, outcomes, top)
+    row.push(top)
+  }
+
+  row
+}
+
+// Takes the step at each of a decision's leaves.
+fn Search.outcomes_of(
+  edit self,
+  source: Chart,
+  active: [Size],
+  decision: Decision,
+) -> List<Outcome?> {
+  claim has_grown(self, old self)
+  claim result.size == decision.nodes.size
+  claim every at, node in decision.nodes { is_outcome(source, self, active, node, result[at]) }
+
+  var outcomes = List<Outcome?>()
+  for at, node in decision.nodes {
+    invariant has_grown(self, old self) and outcomes.size == at
+    invariant every done in 0..at {
+      is_outcome(source, self, active, decision.nodes[done], outcomes[done])
+    }
+
+    if node is :leaf(taken) {
+      for number in taken { @is_taken[number] = true }
+      made = step.step(source, active, taken)
+      outcomes.push(Outcome {
+        sequence: @sequences.number(made.actions),
+        next: @combinations.number(made.next),
+      })
+    } else {
+      outcomes.push(none)
+    }
+  }
+
+  outcomes
 }

@@ -2,7 +2,7 @@
 part proofs/priority
 
 import ./chart { Answers, Transition, holds }
-import ./diagram { Diagrams, result_at }
+import ./diagram { Diagram, result_at }
 
 // `taken` is what an event takes, if the active states have `candidates` for it.
 pub spec fn is_right_choice(
@@ -69,21 +69,18 @@ pub spec fn do_clash(transitions: [Transition], one: Size, other: Size) -> Bool 
     and max(first.leaves.first, second.leaves.first) < min(first.leaves.end, second.leaves.end)
 }
 
-// Adds a diagram of the transitions that are taken to `decisions`.
-pub fn decide(
-  edit decisions: Diagrams<List<Size>>,
-  transitions: [Transition],
-  candidates: [Size],
-) -> Size {
-  claim diagram.extends(decisions.nodes, old decisions.nodes) and result < decisions.nodes.size
+// Which transitions are taken, for each answer of the guards.
+pub type Decision = Diagram<List<Size>>
+
+pub fn decide(transitions: [Transition], candidates: [Size]) -> Decision {
   claim every answers: Answers {
-    result_at(decisions.nodes, result, answers) is some(taken)
+    result_at(result.nodes, result.top, answers) is some(taken)
       and is_right_choice(transitions, candidates, answers, taken)
   }
 
   // Nothing is taken over an inner state's enabled transition, or an earlier one of its own state.
   claim every answers: Answers {
-    result_at(decisions.nodes, result, answers) is some(taken) and every number in taken {
+    result_at(result.nodes, result.top, answers) is some(taken) and every number in taken {
       every other in candidates {
         if holds(transitions[other].condition, answers) {
           (inner, outer) = (transitions[other].source, transitions[number].source)
@@ -97,7 +94,7 @@ pub fn decide(
   // An event isn't lost while a transition is enabled for it.
   claim every answers: Answers {
     if any number in candidates { is_enabled(transitions, answers, number) } {
-      result_at(decisions.nodes, result, answers) is some(taken) and taken.size > 0
+      result_at(result.nodes, result.top, answers) is some(taken) and taken.size > 0
     }
   }
 
@@ -138,7 +135,9 @@ pub fn decide(
     }
   }
 
-  decisions.add_changed(choices, top, choice => choice.taken)
+  var decision = diagram.new<List<Size>>()
+  decision_top = decision.add_changed(choices, top, choice => choice.taken)
+  decision.into_diagram(decision_top)
 }
 
 // The decision so far, as the enabled transitions are offered one by one in `in_turn`'s order.

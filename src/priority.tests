@@ -23,10 +23,10 @@ const regions = `
 fn taken_of(enabled: Str) -> Text {
   source = parse.parse(regions)
   candidates = List.filled_by(source.transitions.size, number => Size(number))
-  var decisions = diagram.new<List<Size>>()
-  var at = decide(edit decisions, source.transitions, candidates)
+  decision = decide(source.transitions, candidates)
+  var at = decision.top
   loop {
-    match decisions.nodes[at] {
+    match decision.nodes[at] {
       :leaf(taken) => return taken.map(number => source.guards[number]).join(" ")
       :test(test) => at = if enabled.words().has(source.guards[test.guard]) {
         test.yes

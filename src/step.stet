@@ -91,14 +91,18 @@ spec fn is_next(states: [State], active: [Int], routes: [Route], state: Int) -> 
   (active.has(state) and not is_left_by(routes, state)) or is_entered_by(states, routes, state)
 }
 
-pub fn start(source: Chart) -> Step {
-  claim is_legal(source.states, result.next) and is_outside_in(source.states, result.next)
-  claim result.actions == result.next.flat_map(state => source.states[state].on_entry)
+// Every active compound state is in its initial child, and they're entered from the outside in.
+pub spec fn is_start(source: Chart, actions: [Size], active: [Size]) -> Bool {
+  is_legal(source.states, active)
+    and is_outside_in(source.states, active)
+    and actions == active.flat_map(state => source.states[state].on_entry)
+    and every state in active {
+      if source.states[state].kind is :compound(initial) { active.has(initial) }
+    }
+}
 
-  // Every active compound state is in its initial child.
-  claim every state in result.next {
-    if source.states[state].kind is :compound(initial) { result.next.has(initial) }
-  }
+pub fn start(source: Chart) -> Step {
+  claim is_start(source, result.actions, result.next)
 
   :compound(initial) = source.states[chart.root].kind else panic("a chart has a state inside it")
   route = Route { target: initial, leaves: source.states[initial].span, enters: initial }

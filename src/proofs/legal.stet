@@ -185,3 +185,16 @@ proof fn start_is_legal(states: [State], route: Route, entered: [Int]) {
     one_child_is_entered(states, route, one, other)
   }
 }
+
+pub proof fn empty_step(source: Chart, active: [Size]) {
+  require is_legal(source.states, active)
+  claim actions_of(source, active, []).size == 0 and next_of(source, active, []) == active
+
+  prove routes_in(source, []).size == 0
+
+  lists_in_order(
+    active,
+    source.states.size,
+    state => is_next(source.states, active, routes_in(source, []), state),
+  )
+}

@@ -78,14 +78,16 @@ proof fn one_more_turn(
   }
 }
 
-proof fn order_is_ignored(
+pub proof fn order_is_ignored(
   transitions: [Transition],
   turns: [Size],
   candidates: [Size],
   answers: Answers,
   taken: [Size],
 ) {
-  require is_permutation(turns, candidates) and is_right_choice(transitions, turns, answers, taken)
+  require (every number in turns { candidates.has(number) })
+    and (every number in candidates { turns.has(number) })
+  require is_right_choice(transitions, turns, answers, taken)
   claim is_right_choice(transitions, candidates, answers, taken)
 
   prove every number in candidates {

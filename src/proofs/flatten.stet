@@ -1,0 +1,242 @@
+// Why each row of the machine is right, and stays so as the search goes on.
+part of flatten
+
+spec fn is_by_state(source: Chart, by_state: [List<Size>], count: Int) -> Bool {
+  by_state.size == source.states.size
+    and count <= source.transitions.size
+    and (every state, numbers in by_state {
+      every number in numbers {
+        number < count and source.transitions[number].source.first == state
+      }
+    })
+    and (every number in 0..count {
+      by_state[source.transitions[number].source.first].has(number)
+    })
+}
+
+spec fn are_all_candidates(source: Chart, active: [Size], by_event: [List<Size>]) -> Bool {
+  every event, numbers in by_event {
+    every number in numbers { is_candidate(source, active, event, number) }
+  }
+}
+
+spec fn are_filed(source: Chart, numbers: [Size], by_event: [List<Size>]) -> Bool {
+  every number in numbers {
+    number < source.transitions.size
+      and source.transitions[number].event < by_event.size
+      and by_event[source.transitions[number].event].has(number)
+  }
+}
+
+spec fn are_candidates(source: Chart, active: [Size], event: Int, candidates: [Size]) -> Bool {
+  (every number in candidates { is_candidate(source, active, event, number) })
+    and every number in 0..source.transitions.size {
+      if is_candidate(source, active, event, number) { candidates.has(number) }
+    }
+}
+
+spec fn is_decided(source: Chart, candidates: [Size], decision: Decision) -> Bool {
+  every answers: Answers {
+    result_at(decision.nodes, decision.top, answers) is some(taken)
+      and priority.is_right_choice(source.transitions, candidates, answers, taken)
+  }
+}
+
+spec fn are_decided(source: Chart, decisions: Map<List<Size>, Decision>) -> Bool {
+  every candidates, decision in decisions { is_decided(source, candidates, decision) }
+}
+
+spec fn is_sound(search: Search) -> Bool {
+  search.sequences.lists.size > 0 and search.sequences.lists[machine.no_actions].size == 0
+}
+
+spec fn starts_with(after: [List<Size>], before: [List<Size>]) -> Bool {
+  before.size <= after.size and every at in 0..before.size { after[at] == before[at] }
+}
+
+spec fn has_grown(after: Search, before: Search) -> Bool {
+  starts_with(after.combinations.lists, before.combinations.lists)
+    and starts_with(after.sequences.lists, before.sequences.lists)
+    and diagram.extends(after.diagrams.nodes, before.diagrams.nodes)
+}
+
+spec fn is_right(source: Chart, search: Search, state: Int, event: Int, top: Size) -> Bool {
+  0 <= state < search.combinations.lists.size
+    and if step.is_legal(source.states, search.combinations.lists[state]) {
+      reacts_rightly(
+        source, search.combinations.lists, search.sequences.lists, search.diagrams.nodes, state,
+        event, top,
+      )
+    }
+}
+
+spec fn is_right_row(source: Chart, search: Search, state: Int, row: [Size]) -> Bool {
+  every event, top in row { is_right(source, search, state, event, top) }
+}
+
+spec fn is_outcome(
+  source: Chart,
+  search: Search,
+  active: [Size],
+  node: Node<List<Size>>,
+  outcome: Outcome?,
+) -> Bool {
+  if node is :leaf(taken) and step.can_take(source, active, taken) {
+    outcome is some(made)
+      and made.sequence < search.sequences.lists.size
+      and made.next < search.combinations.lists.size
+      and search.sequences.lists[made.sequence] == step.actions_of(source, active, taken)
+      and search.combinations.lists[made.next] == step.next_of(source, active, taken)
+      and step.is_legal(source.states, search.combinations.lists[made.next])
+  }
+}
+
+proof fn stays_right(
+  source: Chart,
+  before: Search,
+  after: Search,
+  state: Int,
+  event: Int,
+  top: Size,
+) {
+  require has_grown(after, before) and is_right(source, before, state, event, top)
+  claim is_right(source, after, state, event, top)
+}
+
+proof fn row_stays_right(source: Chart, before: Search, after: Search, state: Int, row: [Size]) {
+  require has_grown(after, before) and is_right_row(source, before, state, row)
+  claim is_right_row(source, after, state, row)
+
+  prove every event, top in row { is_right(source, after, state, event, top) } by {
+    stays_right(source, before, after, state, event, top)
+  }
+}
+
+proof fn choice_is_reaction(
+  source: Chart,
+  active: [Size],
+  event: Int,
+  candidates: [Size],
+  answers: Answers,
+  taken: List<Size>,
+  actions: [Size],
+  next: [Size],
+) {
+  require are_candidates(source, active, event, candidates)
+  require priority.is_right_choice(source.transitions, candidates, answers, taken)
+  require actions == step.actions_of(source, active, taken)
+    and next == step.next_of(source, active, taken)
+  claim is_reaction(source, active, event, answers, actions, next)
+
+  all = range_list(0, source.transitions.size)
+  prove every number in candidates {
+    all[number] == number and candidates_of(source, active, event).has(number)
+  }
+
+  priority.order_is_ignored(
+    source.transitions,
+    candidates,
+    candidates_of(source, active, event),
+    answers,
+    taken,
+  )
+  unfold is_reaction(source, active, event, answers, actions, next)
+}
+
+proof fn nothing_happens(source: Chart, search: Search, state: Size, event: Int, ignored: Size) {
+  require is_sound(search)
+    and state < search.combinations.lists.size
+    and ignored < search.diagrams.nodes.size
+  require search.diagrams.nodes[ignored]
+    == :leaf(Outcome { sequence: machine.no_actions, next: state })
+  require are_candidates(source, search.combinations.lists[state], event, [])
+  claim is_right(source, search, state, event, ignored)
+
+  active = search.combinations.lists[state]
+  if step.is_legal(source.states, active) {
+    step.empty_step(source, active)
+    prove every answers: Answers {
+      is_reaction(
+        source,
+        active,
+        event,
+        answers,
+        search.sequences.lists[machine.no_actions],
+        active,
+      )
+    } by {
+      choice_is_reaction(
+        source,
+        active,
+        event,
+        [],
+        answers,
+        [],
+        search.sequences.lists[machine.no_actions],
+        active,
+      )
+    }
+  }
+}
+
+proof fn decision_is_followed(
+  source: Chart,
+  search: Search,
+  state: Size,
+  event: Int,
+  candidates: [Size],
+  decision: Decision,
+  outcomes: [Outcome?],
+  top: Size,
+) {
+  require state < search.combinations.lists.size and top < search.diagrams.nodes.size
+  require are_candidates(source, search.combinations.lists[state], event, candidates)
+  require is_decided(source, candidates, decision) and outcomes.size == decision.nodes.size
+  require every at, node in decision.nodes {
+    is_outcome(source, search, search.combinations.lists[state], node, outcomes[at])
+  }
+
+  require every answers: Answers {
+    result_at(search.diagrams.nodes, top, answers)
+      == outcomes[diagram.leaf_at(decision.nodes, decision.top, answers)]
+  }
+
+  claim is_right(source, search, state, event, top)
+
+  (combinations, sequences) = (search.combinations.lists, search.sequences.lists)
+  active = combinations[state]
+  if step.is_legal(source.states, active) {
+    prove every answers: Answers {
+      result_at(search.diagrams.nodes, top, answers) is some(outcome)
+        and outcome.sequence < sequences.size
+        and outcome.next < combinations.size
+        and step.is_legal(source.states, combinations[outcome.next])
+        and is_reaction(
+          source,
+          active,
+          event,
+          answers,
+          sequences[outcome.sequence],
+          combinations[outcome.next],
+        )
+    } by {
+      leaf = diagram.leaf_at(decision.nodes, decision.top, answers)
+      if result_at(decision.nodes, decision.top, answers) is some(taken) {
+        prove step.can_take(source, active, taken)
+        prove is_outcome(source, search, active, decision.nodes[leaf], outcomes[leaf])
+        if outcomes[leaf] is some(made) {
+          choice_is_reaction(
+            source,
+            active,
+            event,
+            candidates,
+            answers,
+            taken,
+            sequences[made.sequence],
+            combinations[made.next],
+          )
+        }
+      }
+    }
+  }
+}
