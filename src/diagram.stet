@@ -375,10 +375,40 @@ pub fn Diagrams.add_with_results<T: Key + Copy + Owned, U: Key + Copy>(
   copies[shape.top]
 }
 
+// Whether some way down from the test `from` comes to `to`.
+pub spec fn leads_to<T: Key + Copy>(nodes: [Node<T>], from: Size, to: Size) -> Bool {
+  decreases from
+  claim if result { to < from }
+
+  nodes.get(from) is some(:test(test))
+    and test.yes < from
+    and test.no < from
+    and (test.yes == to
+      or test.no == to
+      or leads_to(nodes, test.yes, to)
+      or leads_to(nodes, test.no, to))
+}
+
 // Lists a diagram's nodes once each, with a test after its branches, and the `yes` side first.
 pub fn Diagrams.nodes_of(self, diagram: Size) -> List<Size> {
+  claim every later in 0..result.size {
+    every earlier in 0..later { not leads_to(@nodes, result[earlier], result[later]) }
+  }
+
   var listed = Set<Size>(), pending: List<Size> = [diagram]
   while copy pending.last() is some(node) {
+    invariant every done in listed {
+      every to: Size {
+        if leads_to(@nodes, done, to) { listed.has(to) }
+      }
+    }
+
+    invariant every later in 0..listed.size {
+      every earlier in 0..later {
+        not leads_to(@nodes, listed.keys()[earlier], listed.keys()[later])
+      }
+    }
+
     match @nodes[node] {
       :test(test) if not listed.has(test.yes) => pending.push(test.yes)
       :test(test) if not listed.has(test.no) => pending.push(test.no)

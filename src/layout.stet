@@ -3,8 +3,12 @@
 // A node that several tests lead to is written just once, after them, and is reached by falling
 // through or by a jump forward. Copying it into each branch would double the code for every
 // transition with a guard such as `a and b`.
-import ./diagram { Test }
+part proofs/layout
+
+import ./chart { Answers }
+import ./diagram { Test, leads_to, result_at, starts_from }
 import ./machine { Machine, Outcome }
+import ./running { Run }
 
 pub data Check { guard: Size, answer: Bool }
 
@@ -19,20 +23,50 @@ pub type Statement =
 
 type Writer {
   state: Size,
-  labels: Map<Size, Size> = Map(),  // The label of each shared node, in the order they're written.
+  shared: List<Size>,       // The shared nodes, in the order in which they're written.
+  labels: Map<Size, Size>,  // The position of each of those.
   jumped_to: Set<Size> = Set(),
   statements: List<Statement> = [],
 }
+  claim every node, label in @labels { label < @shared.size and @shared[label] == node }
 
-// Every way through the statements ends at a `finish`.
+// For all answers of the guards, the statements do what the state's diagram for the event says.
+pub spec fn is_laid_out(flat: Machine, state: Int, event: Int, statements: [Statement]) -> Bool {
+  0 <= state < flat.reactions.size
+    and 0 <= event < flat.reactions[state].size
+    and every answers: Answers {
+      result_at(flat.diagrams.nodes, flat.reactions[state][event], answers) is some(outcome)
+        and outcome.sequence < flat.sequences.size
+        and running.does(statements, state, answers, flat.sequences[outcome.sequence], outcome.next)
+    }
+}
+
 pub fn statements_for(flat: Machine, state: Size, event: Size) -> List<Statement> {
-  var writer = Writer { state }, piece = flat.reactions[state][event]
-  shared = shared_nodes(flat, piece)
-  for label, node in shared { writer.labels[node] = label }
+  claim is_laid_out(flat, state, event, result)
 
+  top = flat.reactions[state][event]
+  shared = shared_nodes(flat, top)
+  var labels = Map<Size, Size>()
   for label, node in shared {
+    invariant every known, at in labels { at < shared.size and shared[at] == known }
+
+    labels[node] = label
+  }
+
+  var writer = Writer { state, shared, labels }, piece = top
+  for label, node in shared {
+    invariant writer.state == state and writer.shared == shared and piece < flat.diagrams.nodes.size
+    invariant every placed in 0..label { not leads_to(flat.diagrams.nodes, piece, shared[placed]) }
+    invariant every answers: Answers { is_on_course(flat, writer, top, piece, label, answers) }
+
+    spec before = writer
     writer.write_node(flat, piece, following: node)
-    if writer.jumped_to.has(label) { writer.statements.push(:label(label)) }
+    spec written = writer
+    if writer.jumped_to.has(label) { writer.push(:label(label)) }
+    prove every answers: Answers { is_on_course(flat, writer, top, node, label + 1, answers) } by {
+      stays_on_course(flat, before, written, writer, top, piece, label, answers)
+    }
+
     piece = node
   }
 
@@ -42,6 +76,13 @@ pub fn statements_for(flat: Machine, state: Size, event: Size) -> List<Statement
 
 // The nodes that more than one test leads to, each before any that it leads to.
 fn shared_nodes(flat: Machine, top: Size) -> List<Size> {
+  claim top < flat.diagrams.nodes.size and every node in result { node < flat.diagrams.nodes.size }
+  claim every later in 0..result.size {
+    every earlier in 0..later {
+      not leads_to(flat.diagrams.nodes, result[later], result[earlier])
+    }
+  }
+
   if flat.diagrams.nodes[top] is :leaf(_) { return [] }
 
   nodes = flat.diagrams.nodes_of(top)
@@ -57,12 +98,13 @@ fn shared_nodes(flat: Machine, top: Size) -> List<Size> {
 
 // `following` is the node that runs next if these statements fall through.
 fn Writer.write_node(edit self, flat: Machine, node: Size, following: Size?) {
+  claim has_added(self, old self)
+  claim every answers: Answers {
+    acts_as(flat, self, run_of(old self, answers), node, following, answers, false)
+  }
+
   match flat.diagrams.nodes[node] {
-    :leaf(outcome) => {
-      for action in flat.sequences[outcome.sequence] { @statements.push(:call(action)) }
-      if outcome.next != @state { @statements.push(:set_state(outcome.next)) }
-      @statements.push(:finish)
-    }
+    :leaf(outcome) => @write_outcome(flat, outcome)
     :test(test) => {
       if sole_branch(test, following) is some((answer, branch)) {
         @write_if(flat, Check { guard: test.guard, answer }, branch, following)
@@ -74,6 +116,50 @@ fn Writer.write_node(edit self, flat: Machine, node: Size, following: Size?) {
   }
 }
 
+fn Writer.write_outcome(edit self, flat: Machine, outcome: Outcome) {
+  claim has_added(self, old self) and outcome.sequence < flat.sequences.size
+  claim every answers: Answers {
+    if run_of(old self, answers).mode is :obeying {
+      run_of(self, answers).mode is :finished
+        and run_of(self, answers).actions
+          == run_of(old self, answers).actions + flat.sequences[outcome.sequence]
+        and if run_of(old self, answers).state == @state {
+          run_of(self, answers).state == outcome.next
+        }
+    } else {
+      run_of(self, answers) == run_of(old self, answers)
+    }
+  }
+
+  actions = flat.sequences[outcome.sequence]
+  for at, action in actions {
+    invariant has_added(self, old self)
+    invariant every answers: Answers {
+      before = run_of(old self, answers)
+      run_of(self, answers)
+        == if before.mode is :obeying {
+          Run { ..before, actions: before.actions + actions[..at] }
+        } else {
+          before
+        }
+    }
+
+    @push(:call(action))
+  }
+
+  if outcome.next != @state { @push(:set_state(outcome.next)) }
+  @push(:finish)
+}
+
+fn Writer.push(edit self, take statement: Statement) {
+  claim has_added(self, old self) and identical(@jumped_to, old @jumped_to)
+  claim every answers: Answers {
+    run_of(self, answers) == running.after(run_of(old self, answers), statement, answers)
+  }
+
+  @statements.push(statement)
+}
+
 // If one of a test's branches can fall through, returns the other and the answer that leads to it.
 fn sole_branch(test: Test, following: Size?) -> (Bool, Size)? {
   if test.no == following { return (true, test.yes) }
@@ -83,24 +169,73 @@ fn sole_branch(test: Test, following: Size?) -> (Bool, Size)? {
 
 // An `if` that would hold nothing but another is joined with it.
 fn Writer.write_if(edit self, flat: Machine, first: Check, node: Size, following: Size?) {
+  proved require starts_from(flat.diagrams.nodes, node, first.guard + 1)
+  claim has_added(self, old self)
+  claim every answers: Answers {
+    acts_as_if(flat, self, run_of(old self, answers), first, node, following, answers)
+  }
+
   var checks: List<Check> = [first], body = node
   while not @labels.has(body) {
+    invariant body < flat.diagrams.nodes.size
+    invariant every to: Size {
+      if body == to or leads_to(flat.diagrams.nodes, body, to) {
+        node == to or leads_to(flat.diagrams.nodes, node, to)
+      }
+    }
+
+    invariant every answers: Answers {
+      are_joined(flat, run_of(self, answers), first, node, following, checks, body, answers)
+    }
+
     :test(test) = flat.diagrams.nodes[body] else break
     (answer, branch) = sole_branch(test, following) else break
-    checks.push(Check { guard: test.guard, answer })
+    check = Check { guard: test.guard, answer }
+    prove every answers: Answers {
+      are_joined(
+        flat,
+        run_of(self, answers),
+        first,
+        node,
+        following,
+        checks + [check],
+        branch,
+        answers,
+      )
+    } by {
+      one_more_check(
+        flat,
+        run_of(self, answers),
+        first,
+        node,
+        following,
+        checks,
+        body,
+        check,
+        branch,
+        answers,
+      )
+    }
+
+    checks.push(check)
     body = branch
   }
 
-  @statements.push(:begin_if(checks))
+  @push(:begin_if(checks))
   @write_branch(flat, body, following)
-  @statements.push(:end_if)
+  @push(:end_if)
 }
 
 fn Writer.write_branch(edit self, flat: Machine, node: Size, following: Size?) {
+  claim has_added(self, old self)
+  claim every answers: Answers {
+    acts_as(flat, self, run_of(old self, answers), node, following, answers, true)
+  }
+
   ignored = Outcome { sequence: machine.no_actions, next: @state }
   if flat.diagrams.nodes[node] != :leaf(ignored) and @labels.get(node) is some(label) {
     @jumped_to.add(label)
-    @statements.push(:jump(label))
+    @push(:jump(label))
   } else {
     @write_node(flat, node, following)
   }
