@@ -36,13 +36,7 @@ table state_type(states: Size) -> Str {
 }
 
 fn add_event(edit code: Text, source: Chart, flat: Machine, event: Size) {
-  // States with the same statements share them, and those that ignore the event have no case.
-  var cases = Map<List<Statement>, List<Size>>()
-  for state in 0..flat.reactions.size {
-    statements = layout.statements_for(flat, state, event)
-    if statements is not [:finish] { cases.get_or_insert(statements, []).push(state) }
-  }
-
+  cases = layout.cases_for(flat, event)
   code += "\nvoid {source.name()}_on_{source.events[event]}(void) \{\n"
   if not cases.is_empty() {
     code += "  switch ({source.name()}_state) \{\n"

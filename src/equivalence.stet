@@ -104,3 +104,50 @@ pub proof fn same_actions(
     }
   }
 }
+
+// For any answers of the guards, the state that `state` became runs the same actions for the event,
+// and goes to the state that its destination became.
+pub spec fn is_reaction_kept(
+  original: Machine,
+  merged: Machine,
+  state_of: [Size],
+  state: Int,
+  event: Int,
+) -> Bool {
+  0 <= state < state_of.size
+    and original.reactions.get(state)?.get(event) is some(top)
+    and merged.reactions.get(state_of[state])?.get(event) is some(kept_top)
+    and every answers: Answers {
+      result_at(original.diagrams.nodes, top, answers) is some(outcome)
+        and result_at(merged.diagrams.nodes, kept_top, answers) is some(kept)
+        and merged.sequences.get(kept.sequence) == original.sequences.get(outcome.sequence)
+        and state_of.get(outcome.next) == kept.next
+    }
+}
+
+pub proof fn same_reaction(
+  original: Machine,
+  merged: Machine,
+  state_of: List<Size>,
+  node_of: List<Size>,
+  state: Size,
+  event: Size,
+) {
+  require is_faithful(original, merged, state_of, node_of)
+    and state < original.reactions.size
+    and event < original.reactions[state].size
+  claim is_reaction_kept(original, merged, state_of, state, event)
+
+  (before, after) = (original.diagrams.nodes, merged.diagrams.nodes)
+  top = original.reactions[state][event]
+  prove node_of.get(top) is some(kept_top)
+    and merged.reactions.get(state_of[state])?.get(event) == kept_top
+  prove every answers: Answers {
+    result_at(before, top, answers) is some(outcome)
+      and result_at(after, node_of[top], answers) is some(kept)
+      and kept.sequence == outcome.sequence
+      and state_of.get(outcome.next) == kept.next
+  } by {
+    same_outcome(before, after, state_of, node_of, top, answers)
+  }
+}

@@ -1,7 +1,6 @@
 // The whole job, from a chart's text to the output's.
 import ./code
-import ./flatten
-import ./merge
+import ./compile { Compiled }
 import ./parse
 import ./state_table
 import ./unused { Warning }
@@ -12,8 +11,7 @@ pub data Output { text: Text, warnings: List<Warning> }
 // Fails with a scan.ParseError if the chart has a mistake.
 pub fn generate(chart_text: Str, product: Product) -> Output {
   source = parse.parse(chart_text)
-  flat = flatten.flatten(source)
-  merged = merge.merge(flat.machine)
+  Compiled { flat, merged } = compile.compile(source)
   rows = state_table.rows(source, flat.combinations, merged.state_of)
   text = match product {
     :table_only => rows.join("\n") + "\n"

@@ -41,7 +41,40 @@ pub spec fn is_laid_out(flat: Machine, state: Int, event: Int, statements: [Stat
     }
 }
 
-pub fn statements_for(flat: Machine, state: Size, event: Size) -> List<Statement> {
+// States with the same statements share them, and those that ignore the event have no case.
+pub fn cases_for(flat: Machine, event: Size) -> Map<List<Statement>, List<Size>> {
+  claim every statements, states in result {
+    every state in states { is_laid_out(flat, state, event, statements) }
+  }
+
+  claim every state in 0..flat.reactions.size { is_covered(flat, state, event, result) }
+
+  var cases = Map<List<Statement>, List<Size>>()
+  for state in 0..flat.reactions.size {
+    invariant every statements, states in cases {
+      every done in states { is_laid_out(flat, done, event, statements) }
+    }
+
+    invariant every done in 0..state { is_covered(flat, done, event, cases) }
+
+    statements = statements_for(flat, state, event)
+    if statements is not [:finish] { cases.get_or_insert(statements, []).push(state) }
+  }
+
+  cases
+}
+
+// A state has a case, unless it's right for it to do nothing.
+spec fn is_covered(
+  flat: Machine,
+  state: Int,
+  event: Int,
+  cases: Map<List<Statement>, List<Size>>,
+) -> Bool {
+  is_laid_out(flat, state, event, [:finish]) or any _, states in cases { states.has(state) }
+}
+
+fn statements_for(flat: Machine, state: Size, event: Size) -> List<Statement> {
   claim is_laid_out(flat, state, event, result)
 
   top = flat.reactions[state][event]

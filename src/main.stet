@@ -44,6 +44,10 @@ fn would_overwrite_chart(options: Options) -> Bool {
 }
 
 fn run(options: Options) {
+  // No code is written for a chart that's refused.
+  claim before io.save_or_print(_, _) { generate.generate returned _ }
+  claim never uses files except [files.read, io.save_or_print]
+
   text = read_chart(options)
   product: Product = if options.table_only { :table_only } else { :code_and_table }
   output = generate.generate(text, product) catch e {

@@ -16,6 +16,14 @@ pub fn merge(original: Machine) -> Merged {
     }
   }
 
+  // The merged machine's state goes on standing for the original's.
+  claim every state, row in original.reactions {
+    every event in 0..row.size {
+      equivalence.is_reaction_kept(original, result.machine, result.state_of, state, event)
+    }
+  }
+
+  claim result.state_of.size == original.reactions.size
   claim result.state_of[0] == 0 and result.machine.start_actions == original.start_actions
 
   state_of = partition.equivalent_states(original)
@@ -43,6 +51,14 @@ pub fn merge(original: Machine) -> Merged {
     }
   } by {
     equivalence.same_actions(original, merged, state_of, node_of, state, inputs)
+  }
+
+  prove every state, row in original.reactions {
+    every event in 0..row.size {
+      equivalence.is_reaction_kept(original, merged, state_of, state, event)
+    }
+  } by {
+    equivalence.same_reaction(original, merged, state_of, node_of, state, event)
   }
 
   Merged { machine: merged, state_of }

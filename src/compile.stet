@@ -1,0 +1,113 @@
+// Makes a chart's merged machine, and joins the claims of each stage into one about the statements.
+import ./chart { Answers, Chart }
+import ./diagram { result_at }
+import ./equivalence
+import ./flatten { Flattened }
+import ./layout { Statement }
+import ./merge { Merged }
+import ./running
+import ./step
+
+pub data Compiled { flat: Flattened, merged: Merged }
+
+// The table has a row for each of `flat.combinations`, under the number in `merged.state_of`.
+pub fn compile(source: Chart) -> Compiled {
+  spec rows = result.flat.combinations
+  spec numbers = result.merged.state_of
+
+  // The code starts in a legal row, whose number is 0.
+  claim rows.size == numbers.size > 0 and numbers[0] == 0
+  claim step.is_start(source, result.merged.machine.start_actions, rows[0])
+
+  // From a legal row, whatever layout.cases_for writes for its number follows the chart.
+  claim every row, active in rows {
+    every event in 0..source.events.size {
+      every statements: List<Statement> {
+        if step.is_legal(source.states, active)
+            and layout.is_laid_out(result.merged.machine, numbers[row], event, statements) {
+          every answers: Answers {
+            follows_chart(source, rows, numbers, row, event, statements, answers)
+          }
+        }
+      }
+    }
+  }
+
+  flat = flatten.flatten(source)
+  merged = merge.merge(flat.machine)
+  prove every row, active in flat.combinations {
+    every event in 0..source.events.size {
+      every statements: List<Statement> {
+        if step.is_legal(source.states, active)
+            and layout.is_laid_out(merged.machine, merged.state_of[row], event, statements) {
+          every answers: Answers {
+            follows_chart(
+              source, flat.combinations, merged.state_of, row, event, statements, answers,
+            )
+          }
+        }
+      }
+    }
+  } by {
+    stages_agree(source, flat, merged, row, event, statements)
+  }
+
+  Compiled { flat, merged }
+}
+
+// The statements run just the actions that the chart asks for, and leave the state at the number of
+// the row that it goes to, which is legal too.
+spec fn follows_chart(
+  source: Chart,
+  rows: [step.Combination],
+  numbers: [Size],
+  row: Int,
+  event: Int,
+  statements: [Statement],
+  answers: Answers,
+) -> Bool {
+  0 <= row < rows.size == numbers.size and any next in 0..rows.size {
+    step.is_legal(source.states, rows[next]) and any actions: List<Size> {
+      flatten.is_reaction(source, rows[row], event, answers, actions, rows[next])
+        and running.does(statements, numbers[row], answers, actions, numbers[next])
+    }
+  }
+}
+
+proof fn stages_agree(
+  source: Chart,
+  flat: Flattened,
+  merged: Merged,
+  row: Size,
+  event: Size,
+  statements: [Statement],
+) {
+  spec original = flat.machine
+
+  require row < flat.combinations.size == merged.state_of.size
+  require original.reactions.get(row)?.get(event) is some(top)
+    and flatten.reacts_rightly(
+      source, flat.combinations, original.sequences, original.diagrams.nodes, row, event, top,
+    )
+  require equivalence.is_reaction_kept(original, merged.machine, merged.state_of, row, event)
+  require layout.is_laid_out(merged.machine, merged.state_of[row], event, statements)
+
+  claim every answers: Answers {
+    follows_chart(source, flat.combinations, merged.state_of, row, event, statements, answers)
+  }
+
+  prove every answers: Answers {
+    follows_chart(source, flat.combinations, merged.state_of, row, event, statements, answers)
+  } by {
+    if result_at(original.diagrams.nodes, original.reactions[row][event], answers)
+        is some(outcome) {
+      prove running.does(
+        statements,
+        merged.state_of[row],
+        answers,
+        original.sequences[outcome.sequence],
+        merged.state_of[outcome.next],
+      )
+    }
+  }
+}
