@@ -35,6 +35,11 @@ test "states, names and transitions are numbered as they're written" {
   expect chart.path_of(lamp.states, 4) == "On.Left.On"
 }
 
+test "repeated entries and exits add up, in the order in which they're written" {
+  state = parse("chart c \{ state A \{ entry a; exit b; entry c, a; exit d; exit b } }").states[1]
+  expect state.on_entry == [0, 2, 0] and state.on_exit == [1, 3, 1]
+}
+
 test "CR LF and a byte-order mark change nothing" {
   expect parse("\u{feff}" + sample.replace("\n", "\r\n")) == parse(sample)
 }

@@ -1,3 +1,4 @@
+import ./model
 import ./parse
 
 test "what can never happen is reported, and nothing else" {
@@ -21,4 +22,35 @@ test "what can never happen is reported, and nothing else" {
     Warning { line: 7, message: "this transition on `h` is never taken" },
     Warning { line: 9, message: "`B` is never entered" },
   ]
+}
+
+// In a loud chart, the action doN_K shows that a transition of state N is taken.
+test "the warnings are on just the lines that the model never reaches" (seed: u32) {
+  expected = model.random_model(Int(seed) * 2)
+  var reached = Set<Int>(), ran = Set<Text>()
+  for _, active in expected.reachable() {
+    reached.add_all(active)
+    for event in model.events {
+      for answers in model.all_answers() {
+        ran.extend(expected.react(active, event, answers).actions)
+      }
+    }
+  }
+
+  text = expected.text()
+  var unused_lines = List<Int>()
+  for index, line in text.lines() {
+    if line.cut_text(" / do").1 is some(name) {
+      from = name.cut('_').0.to_int() else panic("it names a state")
+      if reached.has(from) and not ran.has("do{name}") { unused_lines.push(index + 1) }
+    } else if line.strip_suffix(" \{")?.cut_text(" S").1 is some(number) {
+      mode = number.to_int() else panic("it names a state")
+      if not reached.has(mode) and expected.parent(mode) is some(parent) and reached.has(parent) {
+        unused_lines.push(index + 1)
+      }
+    }
+  }
+
+  source = parse.parse(text)
+  expect warnings(source, flatten.flatten(source)).map(warning => warning.line) == unused_lines
 }
