@@ -203,8 +203,6 @@ pub fn child_toward(states: [State], outer: Size, inner: Size) -> Substate {
   children = states[outer].children
   prove is_filled_by_children(states, outer) and is_rising(children)
   place = children.partition_point(child => child <= inner) - 1
-  prove children[place] <= inner and (place + 1 == children.size or inner < children[place + 1])
-  prove parent_of(states, children[place]) == outer
   children[place]
 }
 
@@ -255,16 +253,11 @@ fn route_between(states: [State], source: Size, target: Substate) -> Route {
       not (is_within(states, source, child) and is_within(states, target, child))
     }
 
-    proof siblings_are_apart(states, common)
     common = states[common].parent else panic("the root has every state")
   }
 
   // A region can't be left while its siblings stay, so crossing to another restarts them all.
   if common == source or common == target or states[common].kind is :parallel {
-    prove common != root and is_within(states, target, common)
-    prove is_inside(states, common, parent_of(states, common))
-      and states[parent_of(states, common)].children.has(common)
-    prove stays_active(states, source, target, parent_of(states, common))
     return Route { target, leaves: states[common].span, enters: common }
   }
 

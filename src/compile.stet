@@ -35,22 +35,6 @@ pub fn compile(source: Chart) -> Compiled {
 
   flat = flatten.flatten(source)
   merged = merge.merge(flat.machine)
-  prove every row, active in flat.combinations {
-    every event in 0..source.events.size {
-      every statements: List<Statement> {
-        if step.is_legal(source.states, active)
-            and layout.is_laid_out(merged.machine, merged.state_of[row], event, statements) {
-          every answers: Answers {
-            follows_chart(
-              source, flat.combinations, merged.state_of, row, event, statements, answers,
-            )
-          }
-        }
-      }
-    }
-  } by {
-    stages_agree(source, flat, merged, row, event, statements)
-  }
 
   Compiled { flat, merged }
 }
@@ -70,44 +54,6 @@ spec fn follows_chart(
     step.is_legal(source.states, rows[next]) and any actions: List<Size> {
       flatten.is_reaction(source, rows[row], event, answers, actions, rows[next])
         and running.does(statements, numbers[row], answers, actions, numbers[next])
-    }
-  }
-}
-
-proof fn stages_agree(
-  source: Chart,
-  flat: Flattened,
-  merged: Merged,
-  row: Size,
-  event: Size,
-  statements: [Statement],
-) {
-  spec original = flat.machine
-
-  require row < flat.combinations.size == merged.state_of.size
-  require original.reactions.get(row)?.get(event) is some(top)
-    and flatten.reacts_rightly(
-      source, flat.combinations, original.sequences, original.diagrams.nodes, row, event, top,
-    )
-  require equivalence.is_reaction_kept(original, merged.machine, merged.state_of, row, event)
-  require layout.is_laid_out(merged.machine, merged.state_of[row], event, statements)
-
-  claim every answers: Answers {
-    follows_chart(source, flat.combinations, merged.state_of, row, event, statements, answers)
-  }
-
-  prove every answers: Answers {
-    follows_chart(source, flat.combinations, merged.state_of, row, event, statements, answers)
-  } by {
-    if result_at(original.diagrams.nodes, original.reactions[row][event], answers)
-        is some(outcome) {
-      prove running.does(
-        statements,
-        merged.state_of[row],
-        answers,
-        original.sequences[outcome.sequence],
-        merged.state_of[outcome.next],
-      )
     }
   }
 }

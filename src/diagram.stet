@@ -59,22 +59,6 @@ pub spec fn extends<T: Key + Copy>(after: [Node<T>], before: [Node<T>]) -> Bool 
     }
 }
 
-proof fn push_keeps_result<T: Key + Copy>(
-  nodes: [Node<T>],
-  node: Node<T>,
-  at: Size,
-  answers: Answers,
-) {
-  require at < nodes.size
-  claim result_at(nodes + [node], at, answers) == result_at(nodes, at, answers)
-  decreases at
-
-  if nodes[at] is :test(test) {
-    if test.yes < at { push_keeps_result(nodes, node, test.yes, answers) }
-    if test.no < at { push_keeps_result(nodes, node, test.no, answers) }
-  }
-}
-
 pub fn new<T: Key + Copy>() -> Diagrams<T> { Diagrams { nodes: [], numbers: Map() } }
 
 fn Diagrams.add(edit self, take node: Node<T>) -> Size {
@@ -87,14 +71,6 @@ fn Diagrams.add(edit self, take node: Node<T>) -> Size {
   claim extends(@nodes, old @nodes) and result < @nodes.size and @nodes[result] == node
 
   if @numbers.get(node) is some(number) { return number }
-
-  prove every at in 0..@nodes.size {
-    every answers: Answers {
-      result_at(@nodes + [node], at, answers) == result_at(@nodes, at, answers)
-    }
-  } by {
-    push_keeps_result(@nodes, node, at, answers)
-  }
 
   number = @nodes.size
   @numbers[node] = number

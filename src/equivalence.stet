@@ -140,8 +140,6 @@ pub proof fn same_reaction(
 
   (before, after) = (original.diagrams.nodes, merged.diagrams.nodes)
   top = original.reactions[state][event]
-  prove node_of.get(top) is some(kept_top)
-    and merged.reactions.get(state_of[state])?.get(event) == kept_top
   prove every answers: Answers {
     result_at(before, top, answers) is some(outcome)
       and result_at(after, node_of[top], answers) is some(kept)

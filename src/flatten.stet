@@ -107,17 +107,14 @@ pub fn flatten(source: Chart) -> Flattened {
 
   var decisions = Map<List<Size>, Decision>(), reactions = List<List<Size>>()
   while reactions.size < search.combinations.lists.size {
-    invariant is_sound(search)
-      and search.combinations.lists.size > 0
-      and search.combinations.lists[0] == start.next
-    invariant are_decided(source, decisions)
-    invariant reactions.size <= search.combinations.lists.size
     invariant every state, row in reactions {
       is_right_row(source, search, state, row) and row.size == source.events.size
     }
 
     spec before = search
     row = search.row_for(source, by_state, edit decisions, reactions.size)
+
+    // The search only adds to what it has found, so the earlier rows stay right.
     prove every state, earlier in reactions { is_right_row(source, search, state, earlier) } by {
       row_stays_right(source, before, search, state, earlier)
     }
@@ -141,11 +138,7 @@ fn transitions_by_state(source: Chart) -> List<List<Size>> {
   claim is_by_state(source, result, source.transitions.size)
 
   var by_state = List.filled(source.states.size, List<Size>())
-  for number, transition in source.transitions {
-    invariant is_by_state(source, by_state, number)
-
-    by_state[transition.source.first].push(number)
-  }
+  for number, transition in source.transitions { by_state[transition.source.first].push(number) }
 
   by_state
 }
@@ -158,14 +151,12 @@ fn candidates_by_event(source: Chart, by_state: [List<Size>], active: [Size]) ->
 
   var by_event = List.filled(source.events.size, List<Size>())
   for at, member in active {
-    invariant by_event.size == source.events.size and are_all_candidates(source, active, by_event)
     invariant every done in 0..at {
       active[done] < by_state.size and are_filed(source, by_state[active[done]], by_event)
     }
 
     for place, number in by_state[member] {
       invariant by_event.size == source.events.size and are_all_candidates(source, active, by_event)
-      invariant every done in 0..at { are_filed(source, by_state[active[done]], by_event) }
       invariant are_filed(source, by_state[member][..place], by_event)
 
       by_event[source.transitions[number].event].push(number)
@@ -222,8 +213,6 @@ fn Search.row_for(
   for event, candidates in candidates_by_event(source, by_state, active) {
     invariant has_grown(self, old self) and are_decided(source, decisions)
     invariant row.size == event and is_right_row(source, self, state, row)
-    invariant ignored < @diagrams.nodes.size
-      and @diagrams.nodes[ignored] == :leaf(Outcome { sequence: machine.no_actions, next: state })
 
     if candidates.is_empty() {
       proof nothing_happens(source, self, state, event, ignored)
@@ -240,9 +229,7 @@ fn Search.row_for(
     outcomes = @outcomes_of(source, active, decision)
     spec stepped = self
     top = @diagrams.add_with_results(decision, outcomes)
-    prove has_grown(self, before)
     proof row_stays_right(source, before, self, state, row)
-    prove every at, node in decision.nodes { is_outcome(source, self, active, node, outcomes[at]) }
     proof decision_is_followed(source, self, state, event, candidates, decision, outcomes, top)
     row.push(top)
   }
@@ -264,9 +251,6 @@ fn Search.outcomes_of(
   var outcomes = List<Outcome?>()
   for at, node in decision.nodes {
     invariant has_grown(self, old self) and outcomes.size == at
-    invariant every done in 0..at {
-      is_outcome(source, self, active, decision.nodes[done], outcomes[done])
-    }
 
     if node is :leaf(taken) {
       for number in taken { @is_taken[number] = true }

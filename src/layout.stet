@@ -80,15 +80,10 @@ fn statements_for(flat: Machine, state: Size, event: Size) -> List<Statement> {
   top = flat.reactions[state][event]
   shared = shared_nodes(flat, top)
   var labels = Map<Size, Size>()
-  for label, node in shared {
-    invariant every known, at in labels { at < shared.size and shared[at] == known }
-
-    labels[node] = label
-  }
+  for label, node in shared { labels[node] = label }
 
   var writer = Writer { state, shared, labels }, piece = top
   for label, node in shared {
-    invariant writer.state == state and writer.shared == shared and piece < flat.diagrams.nodes.size
     invariant every placed in 0..label { not leads_to(flat.diagrams.nodes, piece, shared[placed]) }
     invariant every answers: Answers { is_on_course(flat, writer, top, piece, label, answers) }
 
@@ -166,7 +161,6 @@ fn Writer.write_outcome(edit self, flat: Machine, outcome: Outcome) {
 
   actions = flat.sequences[outcome.sequence]
   for at, action in actions {
-    invariant has_added(self, old self)
     invariant every answers: Answers {
       before = run_of(old self, answers)
       run_of(self, answers)
@@ -210,7 +204,6 @@ fn Writer.write_if(edit self, flat: Machine, first: Check, node: Size, following
 
   var checks: List<Check> = [first], body = node
   while not @labels.has(body) {
-    invariant body < flat.diagrams.nodes.size
     invariant every to: Size {
       if body == to or leads_to(flat.diagrams.nodes, body, to) {
         node == to or leads_to(flat.diagrams.nodes, node, to)
@@ -224,31 +217,6 @@ fn Writer.write_if(edit self, flat: Machine, first: Check, node: Size, following
     :test(test) = flat.diagrams.nodes[body] else break
     (answer, branch) = sole_branch(test, following) else break
     check = Check { guard: test.guard, answer }
-    prove every answers: Answers {
-      are_joined(
-        flat,
-        run_of(self, answers),
-        first,
-        node,
-        following,
-        checks + [check],
-        branch,
-        answers,
-      )
-    } by {
-      one_more_check(
-        flat,
-        run_of(self, answers),
-        first,
-        node,
-        following,
-        checks,
-        body,
-        check,
-        branch,
-        answers,
-      )
-    }
 
     checks.push(check)
     body = branch

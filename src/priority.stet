@@ -102,7 +102,6 @@ pub fn decide(transitions: [Transition], candidates: [Size]) -> Decision {
   var top = choices.leaf(Choice {})
   turns = in_turn(transitions, candidates)
   for at, candidate in turns {
-    invariant top < choices.nodes.size
     invariant every answers: Answers {
       result_at(choices.nodes, top, answers) is some(choice)
         and is_right_so_far(transitions, turns[..at], answers, choice)

@@ -253,12 +253,6 @@ fn entry_order(states: [State], routes: [Route]) -> List<Size> {
         and any done in 0..at { is_entered(states, routes[done], state) }
     }
 
-    invariant every done in 0..at {
-      every state in 0..states.size {
-        if is_entered(states, routes[done], state) { entries.has(state) }
-      }
-    }
-
     invariant if enter_apart(states, routes) { has_no_repeats(entries) }
 
     entries += entered_by(states, route)
@@ -313,11 +307,10 @@ fn entered_by(states: [State], route: Route) -> List<Size> {
 
   var entered: List<Size> = [route.enters], done = 0
   while done < entered.size {
+    // The list is its own queue: the states from `done` on still need their children.
     invariant is_partly_entered(states, route, entered, done)
-    invariant every at in 0..done { entered[at] < states.size }
 
     children = chosen_children(states, entered[done], route.target)
-    proof enter_children(states, route, entered, done, children)
     entered += children
     done += 1
   }

@@ -8,8 +8,6 @@ proof fn children_are_in_order(states: [State], outer: Size, earlier: Size, late
   claim states[states[outer].children[earlier]].span.end <= states[outer].children[later]
   decreases later
 
-  prove is_filled_by_children(states, outer)
-
   if earlier < later - 1 {
     children_are_in_order(states, outer, earlier, later - 1)
     prove is_filled_by_children(states, states[outer].children[later - 1])
@@ -23,7 +21,6 @@ proof fn child_is_inside(states: [State], outer: Size, place: Size) {
 
   children = states[outer].children
   prove is_filled_by_children(states, outer) and is_filled_by_children(states, children[0])
-  prove is_filled_by_children(states, children[children.size - 1])
   if place > 0 { children_are_in_order(states, outer, 0, place) }
   if place < children.size - 1 {
     children_are_in_order(states, outer, place, children.size - 1)
@@ -57,8 +54,6 @@ proof fn layout_is_tree(states: [State]) {
 
   prove every at in 0..states.size {
     states[at].span.first == at and states[at].span.end <= states.size
-  } by {
-    prove is_filled_by_children(states, at)
   }
 
   prove every at in 1..states.size {
@@ -66,7 +61,6 @@ proof fn layout_is_tree(states: [State]) {
       and is_inside(states, at, parent)
       and states[parent].children.has(at)
   } by {
-    prove is_filled_by_children(states, root)
     spans_nest(states, root, at, 0)
   }
 
@@ -75,7 +69,6 @@ proof fn layout_is_tree(states: [State]) {
       states[inner].span.end <= states[outer].span.end and parent_of(states, inner) >= outer
     }
   } by {
-    prove is_filled_by_children(states, outer)
     spans_nest(states, outer, inner, 0)
   }
 
@@ -85,8 +78,6 @@ proof fn layout_is_tree(states: [State]) {
     }
   } by {
     children_are_in_order(states, at, earlier, later)
-    child_is_inside(states, at, earlier)
-    prove is_filled_by_children(states, states[at].children[earlier])
   }
 }
 
@@ -116,9 +107,4 @@ pub proof fn only_simple_is_childless(states: [State], state: Size) {
   }
 
   prove is_filled_by_children(states, state)
-
-  children_are_inside(states, state)
-  if not states[state].children.is_empty() {
-    prove is_inside(states, states[state].children[0], state)
-  }
 }

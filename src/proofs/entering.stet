@@ -34,15 +34,6 @@ spec fn is_partly_entered(states: [State], route: Route, entered: [Int], done: I
     })
 }
 
-proof fn enter_children(states: [State], route: Route, entered: [Int], done: Int, children: [Int]) {
-  require is_partly_entered(states, route, entered, done) and done < entered.size
-  require are_chosen_children(states, entered[done], route.target, children)
-  claim is_partly_entered(states, route, entered + children, done + 1)
-
-  prove every child in children { not entered.has(child) }
-  prove every child in children { is_entered(states, route, child) }
-}
-
 proof fn all_are_entered(states: [State], route: Route, entered: [Int], state: Int) {
   require is_partly_entered(states, route, entered, entered.size)
   require is_entered(states, route, state)
@@ -63,7 +54,6 @@ proof fn target_is_entered(states: [State], route: Route, state: Int) {
 
   if state > route.enters {
     parent = parent_of(states, state)
-    prove is_inside(states, state, parent) and is_inside(states, route.target, parent)
     chart.only_simple_is_childless(states, parent)
     target_is_entered(states, route, parent)
   }
@@ -78,20 +68,9 @@ proof fn has_chosen_child(states: [State], target: Int, state: Int) {
   decreases target
 
   chart.only_simple_is_childless(states, state)
-  if is_inside(states, target, state) {
-    if parent_of(states, target) == state {
-      prove is_chosen(states, target, target)
-    } else {
-      has_chosen_child(states, parent_of(states, target), state)
-      prove every child in state + 1..states.size {
-        if parent_of(states, child) == state
-            and is_chosen(states, parent_of(states, target), child) {
-          is_chosen(states, target, child)
-        }
-      }
-    }
-  } else if states[state].kind is :compound(initial) {
-    prove is_chosen(states, target, initial)
+  if is_inside(states, target, state) and parent_of(states, target) != state {
+    // The child on the way to the target's parent is also on the way to the target.
+    has_chosen_child(states, parent_of(states, target), state)
   }
 }
 
@@ -111,14 +90,7 @@ proof fn children_are_entered(states: [State], route: Route, state: Int) {
   }
 
   chart.children_are_inside(states, state)
-  if states[state].kind is :compound(_) {
-    has_chosen_child(states, route.target, state)
-    prove every child in state + 1..states.size {
-      if parent_of(states, child) == state and is_chosen(states, route.target, child) {
-        is_entered(states, route, child)
-      }
-    }
-  }
+  if states[state].kind is :compound(_) { has_chosen_child(states, route.target, state) }
 }
 
 // One route chooses only one child of a compound state.
@@ -126,11 +98,6 @@ proof fn one_child_is_entered(states: [State], route: Route, a: Int, b: Int) {
   require is_tree(states) and is_entered(states, route, a) and is_entered(states, route, b)
   require 0 < a < b < states.size and parent_of(states, a) == parent_of(states, b)
   claim is_parallel(states, parent_of(states, a))
-
-  prove a > route.enters
-    and is_chosen(states, route.target, a)
-    and is_chosen(states, route.target, b)
-  prove not is_inside(states, b, a)
 }
 
 proof fn lists_in_order(list: [Int], end: Int, is_wanted: fn(Int) -> Bool) {

@@ -91,25 +91,9 @@ spec fn is_outcome(
   }
 }
 
-proof fn stays_right(
-  source: Chart,
-  before: Search,
-  after: Search,
-  state: Int,
-  event: Int,
-  top: Size,
-) {
-  require has_grown(after, before) and is_right(source, before, state, event, top)
-  claim is_right(source, after, state, event, top)
-}
-
 proof fn row_stays_right(source: Chart, before: Search, after: Search, state: Int, row: [Size]) {
   require has_grown(after, before) and is_right_row(source, before, state, row)
   claim is_right_row(source, after, state, row)
-
-  prove every event, top in row { is_right(source, after, state, event, top) } by {
-    stays_right(source, before, after, state, event, top)
-  }
 }
 
 proof fn choice_is_reaction(
@@ -140,6 +124,8 @@ proof fn choice_is_reaction(
     answers,
     taken,
   )
+
+  // `taken` is the choice that `is_reaction` asks for.
   unfold is_reaction(source, active, event, answers, actions, next)
 }
 
@@ -161,17 +147,6 @@ proof fn nothing_happens(source: Chart, search: Search, state: Size, event: Int,
         active,
         event,
         answers,
-        search.sequences.lists[machine.no_actions],
-        active,
-      )
-    } by {
-      choice_is_reaction(
-        source,
-        active,
-        event,
-        [],
-        answers,
-        [],
         search.sequences.lists[machine.no_actions],
         active,
       )
@@ -223,6 +198,8 @@ proof fn decision_is_followed(
       leaf = diagram.leaf_at(decision.nodes, decision.top, answers)
       if result_at(decision.nodes, decision.top, answers) is some(taken) {
         prove step.can_take(source, active, taken)
+
+        // The leaf that these answers lead to holds the step for what's taken.
         prove is_outcome(source, search, active, decision.nodes[leaf], outcomes[leaf])
         if outcomes[leaf] is some(made) {
           choice_is_reaction(

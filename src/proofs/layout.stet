@@ -130,31 +130,6 @@ spec fn are_joined(
   }
 }
 
-proof fn one_more_check(
-  flat: Machine,
-  before: Run,
-  first: Check,
-  node: Size,
-  following: Size?,
-  checks: [Check],
-  body: Size,
-  check: Check,
-  branch: Size,
-  answers: Answers,
-) {
-  require are_joined(flat, before, first, node, following, checks, body, answers)
-  require body < flat.diagrams.nodes.size
-    and flat.diagrams.nodes[body] is :test(test)
-    and test.guard == check.guard
-    and if check.answer {
-      branch == test.yes and following == test.no
-    } else {
-      branch == test.no and following == test.yes
-    }
-
-  claim are_joined(flat, before, first, node, following, checks + [check], branch, answers)
-}
-
 // With `placed` labels behind it, a run has done `top`'s work, or will do it in `piece` or later.
 spec fn is_on_course(
   flat: Machine,

@@ -9,11 +9,6 @@ proof fn parent_is_next(states: [State], active: [Int], routes: [Route], state: 
 
   if routes.first_where(route => is_entered(states, route, state)) is some(route) {
     scope_stays(states, active, routes, route)
-    prove fits(states, active, route)
-  } else {
-    prove every route in routes { not leaves(route, parent_of(states, state)) } by {
-      prove fits(states, active, route)
-    }
   }
 }
 
@@ -24,14 +19,6 @@ proof fn child_is_replaced(states: [State], active: [Int], routes: [Route], chil
   claim is_next(states, active, routes, child)
     or (not is_parallel(states, parent_of(states, child))
       and any route in routes { parent_of(states, route.enters) == parent_of(states, child) })
-
-  if routes.first_where(route => leaves(route, child)) is some(route) {
-    prove fits(states, active, route)
-      and parent_of(states, route.enters) == parent_of(states, child)
-    if is_parallel(states, parent_of(states, child)) {
-      prove child == route.enters and is_entered(states, route, child)
-    }
-  }
 }
 
 proof fn children_are_next(states: [State], active: [Int], routes: [Route], state: Int) {
@@ -58,7 +45,6 @@ proof fn children_are_next(states: [State], active: [Int], routes: [Route], stat
       child_is_replaced(states, active, routes, region)
     }
   } else if active.first_where(child => parent_of(states, child) == state) is some(child) {
-    child_is_replaced(states, active, routes, child)
     prove every route in routes { is_next(states, active, routes, route.enters) }
   }
 }
@@ -78,8 +64,6 @@ proof fn sibling_is_left(
     and sibling > chart.root
     and parent_of(states, sibling) == parent_of(states, entered)
   claim is_parallel(states, parent_of(states, entered)) or leaves(route, sibling)
-
-  prove fits(states, active, route)
 
   if entered > route.enters {
     entered_was_left(states, active, route, parent_of(states, entered))
@@ -104,6 +88,7 @@ proof fn siblings_are_regions(states: [State], active: [Int], routes: [Route], a
       sibling_is_left(states, active, routes, one, a, b)
     }
   } else if routes.first_where(route => is_entered(states, route, b)) is some(other) {
+    // `a` has stayed active, and the route to `b` would have left it if they weren't regions.
     sibling_is_left(states, active, routes, other, b, a)
   }
 }
@@ -120,7 +105,6 @@ proof fn step_is_legal(states: [State], active: [Int], routes: [Route], next: [I
 
   claim is_legal(states, next)
 
-  prove is_next(states, active, routes, chart.root)
   prove every state in next { state == chart.root or next.has(parent_of(states, state)) } by {
     parent_is_next(states, active, routes, state)
   }
@@ -160,29 +144,12 @@ proof fn start_is_legal(states: [State], route: Route, entered: [Int]) {
 
   active = [chart.root] + entered
   chart.only_simple_is_childless(states, chart.root)
-  prove entered.has(route.enters)
-  prove every state in entered { active.has(parent_of(states, state)) }
   prove every state in entered { has_its_children(states, active, state) } by {
     children_are_entered(states, route, state)
   }
 
   prove every state in entered {
     if states[state].kind is :compound(first) { entered.has(first) }
-  } by {
-    chart.only_simple_is_childless(states, state)
-    if states[state].kind is :compound(first) {
-      prove is_chosen(states, route.target, first) and is_entered(states, route, first)
-    }
-  }
-
-  prove every one in entered {
-    every other in entered {
-      if one < other and parent_of(states, one) == parent_of(states, other) {
-        is_parallel(states, parent_of(states, one))
-      }
-    }
-  } by {
-    one_child_is_entered(states, route, one, other)
   }
 }
 

@@ -67,11 +67,6 @@ proof fn one_more_turn(
 
   claim is_right_so_far(transitions, done + [next], answers, after)
 
-  prove every number in done {
-    is_picked(transitions, done + [next], answers, number)
-      == is_picked(transitions, done, answers, number)
-  }
-
   prove if not done.has(next) and is_enabled(transitions, answers, next) {
     is_picked(transitions, done + [next], answers, next)
       == (transitions[next].source.first >= before.silenced_below)
@@ -89,9 +84,4 @@ pub proof fn order_is_ignored(
     and (every number in candidates { turns.has(number) })
   require is_right_choice(transitions, turns, answers, taken)
   claim is_right_choice(transitions, candidates, answers, taken)
-
-  prove every number in candidates {
-    is_picked(transitions, turns, answers, number)
-      == is_picked(transitions, candidates, answers, number)
-  }
 }

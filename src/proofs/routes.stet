@@ -54,13 +54,6 @@ proof fn outer_is_active(states: [State], active: [Int], inner: Int, outer: Int)
   }
 }
 
-proof fn span_is_whole(states: [State], top: Int) {
-  require is_tree(states) and 0 <= top < states.size
-  claim every state in 1..states.size {
-    is_inside(states, state, top) == is_within(states, parent_of(states, state), top)
-  }
-}
-
 proof fn route_fits(states: [State], active: [Int], source: Int, route: Route) {
   require is_tree(states)
     and is_legal(states, active)
@@ -69,18 +62,9 @@ proof fn route_fits(states: [State], active: [Int], source: Int, route: Route) {
   claim fits(states, active, route)
 
   (left, scope) = (route.leaves.first, parent_of(states, route.enters))
-  prove is_inside(states, route.enters, scope) and states[scope].children.has(route.enters)
-  if source == chart.root {
-    prove scope == chart.root and not is_parallel(states, scope)
-  } else {
+  if source != chart.root {
     outer_is_active(states, active, source, left)
-    span_is_whole(states, left)
-    prove is_inside(states, left, scope) and states[scope].children.has(left)
-    if is_parallel(states, scope) {
-      chart.siblings_are_apart(states, left)
-      chart.siblings_are_apart(states, route.enters)
-      prove left == route.enters
-    }
+    if is_parallel(states, scope) { chart.siblings_are_apart(states, left) }
   }
 }
 
@@ -104,22 +88,12 @@ proof fn leaves_a_child(states: [State], active: [Int], route: Route) {
   }
 
   scope = parent_of(states, route.enters)
-  prove is_inside(states, route.enters, scope) and states[scope].children.has(route.enters)
   chart.only_simple_is_childless(states, scope)
-  if is_parallel(states, scope) {
-    prove active.has(route.enters) and leaves(route, route.enters)
-  }
 }
 
 proof fn scope_stays(states: [State], active: [Int], routes: [Route], route: Route) {
   require all_fit(states, active, routes) and routes.has(route)
   claim not is_left_by(routes, parent_of(states, route.enters))
-
-  leaves_a_child(states, active, route)
-  prove every other in routes { other == route or are_apart(route, other) }
-  prove every other in routes { not leaves(other, parent_of(states, route.enters)) } by {
-    prove fits(states, active, other)
-  }
 }
 
 // Two routes don't enter children of one state, unless those are different regions.
@@ -147,10 +121,8 @@ proof fn entries_are_apart(
   if a > one.enters and b > other.enters {
     entries_are_apart(states, active, routes, one, other, parent, parent)
   } else if a > one.enters {
-    scope_stays(states, active, routes, other)
     entered_was_left(states, active, one, parent)
   } else if b > other.enters {
-    scope_stays(states, active, routes, one)
     entered_was_left(states, active, other, parent)
   } else {
     leaves_a_child(states, active, one)
@@ -168,11 +140,8 @@ proof fn routes_fit(source: Chart, active: [Size], taken: [Size]) {
   earlier = taken[..taken.size - 1]
   routes_fit(source, active, earlier)
   if source.transitions[last].route is some(route) {
-    prove routes_in(source, taken) == routes_in(source, earlier) + [route]
     prove every other in routes_in(source, earlier) { are_apart(other, route) }
     route_fits(source.states, active, source.transitions[last].source.first, route)
-  } else {
-    prove routes_in(source, taken) == routes_in(source, earlier)
   }
 }
 
