@@ -19,6 +19,10 @@ pub fn compile(source: Chart) -> Compiled {
   claim rows.size == numbers.size > 0 and numbers[0] == 0
   claim step.is_start(source, result.merged.machine.start_actions, rows[0])
 
+  // No row is repeated, and each one's number is a state that layout.cases_for covers.
+  claim rows.all_distinct(active => active)
+  claim every number in numbers { number < result.merged.machine.reactions.size }
+
   // From a legal row, whatever layout.cases_for writes for its number follows the chart.
   claim every row, active in rows {
     every event in 0..source.events.size {

@@ -24,6 +24,7 @@ pub fn merge(original: Machine) -> Merged {
   }
 
   claim result.state_of.size == original.reactions.size
+  claim every number in result.state_of { number < result.machine.reactions.size }
   claim result.state_of[0] == 0 and result.machine.start_actions == original.start_actions
 
   state_of = partition.equivalent_states(original)
