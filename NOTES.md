@@ -32,5 +32,7 @@ None.
   at the start. It's never exited, so exit actions of its own never run.
 - Sibling states need different names. `entry` and `exit` may be repeated, and add up.
 - A line may be broken after a comma or inside a condition. `not` binds tightest, and `or` loosest.
-- Only the first mistake in a chart is reported. Warnings don't change the exit code.
+- Only the first mistake that's found is reported. `initial` is looked up at its state's closing
+  brace, and targets after the whole chart has been read. Warnings don't change the exit code.
+- The target of the chart's own transition is looked for among the top-level states first.
 - The file that `--out` names is replaced whole or not at all, and may not be the chart.

@@ -87,3 +87,25 @@ test "the state's type is the smallest that holds its numbers" {
   expect state_type(256) == "unsigned char" and state_type(257) == "unsigned short"
   expect state_type(65_536) == "unsigned short" and state_type(65_537) == "unsigned long"
 }
+
+// The type that's declared for regions that each count an event of their own up to their size.
+fn declared_type(sizes: [Size]) -> Text {
+  var text = "chart c \{ parallel P \{\n"
+  for region, size in sizes {
+    text += "state R{region} \{\n"
+    for at in 0..size {
+      action = if at == 0 { "/ p" } else { "" }
+      text += "state S{at} \{ on e{region} -> S{(at + 1) % size} {action} }\n"
+    }
+
+    text += "}\n"
+  }
+
+  generated(text + "} }").lines().filter_map(line => line.strip_suffix(" c_state;")).join(" ")
+}
+
+// A type that's too small would wrap, and send the device to the wrong state.
+test "the state's type goes by the flat machine's states, however few the chart has" {
+  expect declared_type([256]) == "unsigned char" and declared_type([257]) == "unsigned short"
+  expect declared_type([16, 16]) == "unsigned char" and declared_type([16, 17]) == "unsigned short"
+}

@@ -40,6 +40,15 @@ test "repeated entries and exits add up, in the order in which they're written" 
   expect state.on_entry == [0, 2, 0] and state.on_exit == [1, 3, 1]
 }
 
+fn condition_of(text: Str) -> Condition {
+  parse("chart c \{ state A \{ on e [{text}] } }").transitions[0].condition
+}
+
+test "a line may be broken anywhere inside a condition" {
+  text = " not a and ( b or c ) "
+  expect condition_of(text.replace(" ", each("\n", " # why\n\n"))) == condition_of(text)
+}
+
 test "CR LF and a byte-order mark change nothing" {
   expect parse("\u{feff}" + sample.replace("\n", "\r\n")) == parse(sample)
 }
@@ -66,6 +75,11 @@ expect target_from_fan_on("Dim") == "P.Lamp.Dim"
 expect target_from_fan_on(".Dim") == "there's no state `.Dim`"
 expect target_from_fan_on("c") == "there's no state `c`"
 expect target_from_fan_on("Low") == "`Low` could be `.P.Lamp.Low` or `.P.Pump.Low`"
+
+test "the chart's own transition looks among its top-level states first" {
+  parsed = parse("chart c \{ state A \{ state Off }; state Off; on e -> Off }")
+  expect parsed.transitions[0].route?.target == 3
+}
 
 // Puts the lines in a chart that already has a state A. They start on line 2.
 fn mistake_in(lines: Str) -> Text { mistake("chart c \{ state A\n{lines}\n}") }
@@ -97,6 +111,12 @@ expect mistake_in("on e [] -> A") == "2:7: expected a guard's name"
 expect mistake_in("on e [a and or]") == "2:13: expected a guard's name"
 expect mistake_in("on e [(a] -> A") == "2:9: expected `and`, `or` or `)`"
 expect mistake_in("on e / a -> A") == "2:10: expected the end of the line"
+
+test "a missing state is only reported once all that could hold it has been read" {
+  expect mistake_in("on e -> B\nentry") == "3:6: expected an action's name"
+  expect mistake_in("initial B\nentry") == "3:6: expected an action's name"
+  expect mistake_in("on e -> B\non e -> C") == "2:9: there's no state `B`"
+}
 
 test "a damaged chart is read or refused, and never hangs or crashes" (position: u16, byte: u8?) {
   var input = copy sample.bytes
