@@ -46,6 +46,7 @@ pub fn Device.call(self, function: Str, state: Int, true_guards: [Text]) -> Call
     if line == "switch ({@prefix}state) \{" {
       at += @lines[at..end].find("case {state}:") else break
     } else if between(line, "{@prefix}do_", "();") is some(action) {
+      if call.state != state { panic("an action runs after the state is set") }
       call.actions.push(action)
     } else if between(line, "{@prefix}state = ", ";") is some(number) {
       call.state = number.to_int() else panic("a bad number")

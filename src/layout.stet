@@ -147,15 +147,13 @@ fn Writer.write_node(edit self, flat: Machine, node: Size, following: Size?) {
 fn Writer.write_outcome(edit self, flat: Machine, outcome: Outcome) {
   claim has_added(self, old self) and outcome.sequence < flat.sequences.size
   claim every answers: Answers {
-    if run_of(old self, answers).mode is :obeying {
-      run_of(self, answers).mode is :finished
-        and run_of(self, answers).actions
-          == run_of(old self, answers).actions + flat.sequences[outcome.sequence]
-        and if run_of(old self, answers).state == @state {
-          run_of(self, answers).state == outcome.next
-        }
-    } else {
-      run_of(self, answers) == run_of(old self, answers)
+    (before, after) = (run_of(old self, answers), run_of(self, answers))
+    if before.mode is not :obeying {
+      after == before
+    } else if not before.is_state_set {
+      after.mode is :finished
+        and after.actions == before.actions + flat.sequences[outcome.sequence]
+        and if before.state == @state { after.state == outcome.next }
     }
   }
 
@@ -163,12 +161,11 @@ fn Writer.write_outcome(edit self, flat: Machine, outcome: Outcome) {
   for at, action in actions {
     invariant every answers: Answers {
       before = run_of(old self, answers)
-      run_of(self, answers)
-        == if before.mode is :obeying {
-          Run { ..before, actions: before.actions + actions[..at] }
-        } else {
-          before
-        }
+      if before.mode is not :obeying {
+        run_of(self, answers) == before
+      } else if not before.is_state_set {
+        run_of(self, answers) == Run { ..before, actions: before.actions + actions[..at] }
+      }
     }
 
     @push(:call(action))

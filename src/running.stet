@@ -9,16 +9,17 @@ pub spec type Mode =
   | skipping(depth: Int)  // It's inside this many `if`s, of which the outermost has failed.
   | seeking(label: Int)
   | finished
-  | broken  // It asked a guard again, out of order, or after an action.
+  | broken  // It broke the order: guards by rising number, then actions, then the new state.
 
 pub spec data Run {
   mode: Mode = :obeying,
   state: Int,
   actions: List<Int> = [],
   next_guard: Int = 0,  // No earlier one may be asked.
+  is_state_set: Bool = false,
 }
 
-// Whether the statements ask their guards properly, run just `actions`, and finish in `next`.
+// Whether the statements keep that order, run just `actions`, and finish in `next`.
 pub spec fn does(
   statements: [Statement],
   state: Int,
@@ -38,8 +39,9 @@ pub spec fn run(statements: [Statement], state: Int, answers: Answers) -> Run {
 pub spec fn after(before: Run, statement: Statement, answers: Answers) -> Run {
   match before.mode {
     :obeying => match statement {
+      :call(_) if before.is_state_set => Run { ..before, mode: :broken }
       :call(action) => Run { ..before, actions: before.actions + [action] }
-      :set_state(state) => Run { ..before, state }
+      :set_state(state) => Run { ..before, state, is_state_set: true }
       :finish => Run { ..before, mode: :finished }
       :begin_if(checks) => after_checks(before, checks, answers)
       :jump(label) => Run { ..before, mode: :seeking(label) }
@@ -62,7 +64,7 @@ pub spec fn after_checks(start: Run, checks: [Check], answers: Answers) -> Run {
   check = checks.last() else return start
   before = after_checks(start, checks[..checks.size - 1], answers)
   if before.mode is not :obeying { return before }
-  if check.guard < before.next_guard or before.actions.size > 0 {
+  if check.guard < before.next_guard or before.actions.size > 0 or before.is_state_set {
     return Run { ..before, mode: :broken }
   }
 

@@ -20,6 +20,7 @@ spec fn is_passing(run: Run) -> Bool {
 spec fn is_ready(flat: Machine, state: Int, run: Run, node: Size) -> Bool {
   run.actions.size == 0
     and run.state == state
+    and not run.is_state_set
     and starts_from(flat.diagrams.nodes, node, run.next_guard)
 }
 
@@ -83,7 +84,10 @@ spec fn acts_as(
 }
 
 spec fn may_ask(run: Run, check: Check) -> Bool {
-  run.mode is :obeying and run.actions.size == 0 and run.next_guard <= check.guard
+  run.mode is :obeying
+    and run.actions.size == 0
+    and not run.is_state_set
+    and run.next_guard <= check.guard
 }
 
 spec fn acts_as_if(
