@@ -89,21 +89,46 @@ for a condition that's nested more than 100,000 deep.
 
 ## What's proved, and what's tested
 
+The proofs start from a chart that has been read, and stop at the statements of each `case`, before
+those are printed as C. They cover every chart, every event and all answers of the guards. They
+don't show that the tool finishes, or that it never stops with an internal error.
+
 **Proved:**
-- Given which transitions are enabled, none is taken if one in a state inside its own is enabled,
-  and the event isn't lost. Applying that rule to all answers of the guards at once is only tested.
-- No state exits before a state inside it, none is entered before a state around it, and the
-  transitions' actions run between the two. Finding which states a transition leaves and enters is
-  only tested.
+- **Priority** (src/priority.stet). A state takes only its first enabled transition, and none if a
+  state inside it has an enabled one. No two that are taken clash, and a state's pick is only dropped
+  if it clashes with one that an earlier region takes. If any is enabled, the event isn't lost.
+- **Exits and entries** (src/chart.stet, src/step.stet). A transition exits and enters just the
+  states that the rules above name, once each, and never the chart itself. Exits run from the inside
+  out, then the transitions' actions, and then entries from the outside in. Every target ends up
+  active, and no state is entered while it's still active.
+- **Legal combinations** (src/step.stet). At the start and after every event, each active state's
+  parent is active. An active parallel state has all its regions active, and any other active parent
+  just one child.
+- **The search** (src/flatten.stet). Every reachable combination is found, and none is listed twice.
+- **The statements** (src/layout.stet). With their `if`s and `goto`s, they do what the merged machine
+  says. They ask a guard at most once and before any action, and set the state last. A state only
+  goes without a case if it has nothing to do. src/running.stet says what each statement means.
+- **All of those together** (src/compile.stet), given the checks below. State 0 is the start. In any
+  reachable combination, an event's statements run just the actions that the chart asks for, in its
+  order, and leave the state at the number of the combination that the chart goes to.
+- **Refusals** (src/main.stet). No code or table is written for a chart that's refused.
 
-**Checked on every run,** before anything is written:
+**Checked on every run,** before anything is written. A check that fails stops the tool.
+- That the states which were read form a tree. The proofs about exits and entries rest on this.
 - The merge. It's proved that if the check passes, each state runs the same actions as the one that
-  it became, for any series of events and answers of the guards.
-- That no transition leaves or enters the chart itself. It's proved that the actions worked out for
-  an event then come only from its transitions and from states inside the chart.
+  it became, and goes to what its destination became, for any series of events and answers.
 
-**Only tested:** reading the chart, finding every reachable combination, merging all that can be
-merged, the warnings, and the text of the code and the table. On random charts, the generated text
-is run from every row of its table, for every event and all answers of the guards, and is compared
-with a separate interpreter of the rules above. Scripts build the output with a C compiler, and run
-charts of up to 200,000 states.
+**Only tested:**
+- Reading the chart, finding its targets, and noticing its mistakes and their lines.
+- That a good chart passes both checks, and that all the states that can be merged are.
+- That the table has no row for a combination that can't be reached, and the warnings.
+- Printing the table and the C: the names, the labels, the `switch`, the start function and the
+  state's type. So too that a C compiler reads the statements as src/running.stet does.
+- That guards are asked in the order in which they first appear.
+- The exit codes, and that `--out` is replaced whole or not at all, and is never the chart.
+
+On random charts, the generated text is run from every row of its table, for every event and all
+answers of the guards, and is compared with a separate interpreter of the rules above. In case those
+two share a mistake, another test only checks that entries and exits pair up and agree with the
+table. Scripts have a C compiler compare the generated jumps with its own reading of random
+conditions over twelve guards, and run charts of up to 200,000 states.
