@@ -46,7 +46,8 @@ fn condition_of(text: Str) -> Condition {
 
 test "a line may be broken anywhere inside a condition" {
   text = " not a and ( b or c ) "
-  expect condition_of(text.replace(" ", each("\n", " # why\n\n"))) == condition_of(text)
+  gap = each("\n", " # why\n\n", "\n# why\n# and how\n")
+  expect condition_of(text.replace(" ", gap)) == condition_of(text)
 }
 
 test "CR LF and a byte-order mark change nothing" {
