@@ -111,13 +111,10 @@ pub fn flatten(source: Chart) -> Flattened {
       is_right_row(source, search, state, row) and row.size == source.events.size
     }
 
-    spec before = search
     row = search.row_for(source, by_state, edit decisions, reactions.size)
 
     // The search only adds to what it has found, so the earlier rows stay right.
-    prove every state, earlier in reactions { is_right_row(source, search, state, earlier) } by {
-      row_stays_right(source, before, search, state, earlier)
-    }
+    prove every state, earlier in reactions { is_right_row(source, search, state, earlier) }
 
     reactions.push(row)
   }

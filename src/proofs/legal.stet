@@ -85,6 +85,7 @@ proof fn siblings_are_regions(states: [State], active: [Int], routes: [Route], a
         entries_are_apart(states, active, routes, one, other, a, b)
       }
     } else {
+      // `b` has stayed active, and the route to `a` would have left it if they weren't regions.
       sibling_is_left(states, active, routes, one, a, b)
     }
   } else if routes.first_where(route => is_entered(states, route, b)) is some(other) {
@@ -146,10 +147,6 @@ proof fn start_is_legal(states: [State], route: Route, entered: [Int]) {
   chart.only_simple_is_childless(states, chart.root)
   prove every state in entered { has_its_children(states, active, state) } by {
     children_are_entered(states, route, state)
-  }
-
-  prove every state in entered {
-    if states[state].kind is :compound(first) { entered.has(first) }
   }
 }
 

@@ -66,11 +66,6 @@ proof fn one_more_turn(
   }
 
   claim is_right_so_far(transitions, done + [next], answers, after)
-
-  prove if not done.has(next) and is_enabled(transitions, answers, next) {
-    is_picked(transitions, done + [next], answers, next)
-      == (transitions[next].source.first >= before.silenced_below)
-  }
 }
 
 pub proof fn order_is_ignored(
