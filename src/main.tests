@@ -185,6 +185,14 @@ test "trouble with files has its own exit codes, and the chart is never overwrit
   })
 }
 
+test "a chart that comes from standard input isn't overwritten either" with scenarios {
+  with_tool(() => {
+    expect run_command("- -o lamp", input: lamp)
+      == CommandResult { exit_code: 2, stderr: "flatchart: --out is the chart\n" }
+    expect read_file("lamp") == lamp
+  })
+}
+
 test "whatever fails, the output file is the old one or the new one" with scenarios {
   with_tool(() => check_all_or_nothing("lamp -o old.c"))
 }
