@@ -35,4 +35,5 @@ None.
 - Only the first mistake that's found is reported. `initial` is looked up at its state's closing
   brace, and targets after the whole chart has been read. Warnings don't change the exit code.
 - The target of the chart's own transition is looked for among the top-level states first.
-- The file that `--out` names is replaced whole or not at all, and may not be the chart.
+- The file that `--out` names is replaced whole or not at all, and may not be the chart. A file
+  with just the chart's bytes counts as the chart, since that's all that a pipe can show.

@@ -28,19 +28,21 @@ fn chart_name(options: Options) -> Text {
   if options.chart.file() is some(file) { "{file}" } else { "<stdin>" }
 }
 
-fn read_chart(options: Options) -> Text {
-  bytes = io.reader_or_stdin(options.chart.path()).read_all() catch e {
+fn read_chart(options: Options) -> List<u8> {
+  io.reader_or_stdin(options.chart.path()).read_all() catch e {
     fail Failure.bad_input("flatchart: {e}")
   }
-
-  // A stray byte does no harm in a comment, and anywhere else it's a mistake with a line.
-  bytes.utf8_lossy()
 }
 
-fn would_overwrite_chart(options: Options) -> Bool {
-  options.chart.path() is some(chart)
-    and options.out is some(out)
-    and io.is_same_file(chart, out.path())
+fn would_overwrite_chart(options: Options, chart_bytes: [u8]) -> Bool {
+  out = options.out?.path() else return false
+  if options.chart.path() is some(chart) and io.is_same_file(chart, out) { return true }
+
+  // A chart that came through a pipe or a redirect can only be known by its contents.
+  io.stat(out) is some(stat)
+    and stat.kind is :file
+    and stat.size == chart_bytes.size
+    and io.read(out) == chart_bytes
 }
 
 fn run(options: Options) {
@@ -48,7 +50,10 @@ fn run(options: Options) {
   claim before io.save_or_print(_, _) { generate.generate returned _ }
   claim never uses files except [files.read, io.save_or_print]
 
-  text = read_chart(options)
+  chart_bytes = read_chart(options)
+
+  // A stray byte does no harm in a comment, and anywhere else it's a mistake with a line.
+  text = chart_bytes.utf8_lossy()
   product: Product = if options.table_only { :table_only } else { :code_and_table }
   output = generate.generate(text, product) catch e {
     fail Failure.bad_chart("{chart_name(options)}:{e.line}:{e.column}: error: {e.message}")
@@ -59,7 +64,10 @@ fn run(options: Options) {
   }
 
   {
-    if would_overwrite_chart(options) { fail Failure.bad_input("flatchart: --out is the chart") }
+    if would_overwrite_chart(options, chart_bytes) {
+      fail Failure.bad_input("flatchart: --out is the chart")
+    }
+
     io.save_or_print(options.out?.path(), add => add(output.text))
   } catch io.Error(e) {
     fail Failure.write_failed("flatchart: can't write the output: {e}")
