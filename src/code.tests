@@ -83,6 +83,27 @@ test "a long `and` isn't nested, which would make its indentation grow as a squa
     == "if ({guards.join("() && ")}()) \{ p(); return; } return;"
 }
 
+// How deep the blocks are nested, as C counts them: an `if` or a `switch` is one, and so are
+// braces.
+fn nesting(code: Str) -> Int {
+  var depth = 0, deepest = 0
+  for byte in code.bytes {
+    if byte == '{' { depth += 2 }
+    if byte == '}' { depth -= 2 }
+    deepest = max(deepest, depth - 1)  // The function has only its braces.
+  }
+
+  deepest
+}
+
+// A C99 compiler may refuse anything deeper.
+const c_nesting_limit = 127
+
+test "a long list of checks that each refuse an event isn't nested once for each" {
+  checks = List.filled_by(200, n => "on start [not ok{n}] / refuse{n}").join("\n")
+  expect nesting(generated("chart c \{ state A \{ {checks} } }")) <= c_nesting_limit
+}
+
 test "the state's type is the smallest that holds its numbers" {
   expect state_type(256) == "unsigned char" and state_type(257) == "unsigned short"
   expect state_type(65_536) == "unsigned short" and state_type(65_537) == "unsigned long"
