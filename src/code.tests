@@ -1,7 +1,7 @@
 import random
 import ./device
 import ./flatten
-import ./formula
+import ./formula { Answers, Formula }
 import ./merge
 import ./model
 import ./parse
@@ -102,6 +102,52 @@ const c_nesting_limit = 127
 test "a long list of checks that each refuse an event isn't nested once for each" {
   checks = List.filled_by(200, n => "on start [not ok{n}] / refuse{n}").join("\n")
   expect nesting(generated("chart c \{ state A \{ {checks} } }")) <= c_nesting_limit
+}
+
+// How a guard is joined to the guards after it.
+type Joint = both | either | next_transition
+type Link { joint: Joint, is_negated: Bool }
+
+// One state's conditions, over the guards g0, g1 and so on, and then `last`.
+fn chain_of(links: [Link]) -> List<Formula> {
+  var conditions: List<Formula> = [:guard("last")]
+  for at, link in reverse links {
+    part: Formula = if link.is_negated { :opposite(:guard("g{at}")) } else { :guard("g{at}") }
+    match link.joint {
+      :both => conditions[0] = :both(part, conditions[0])
+      :either => conditions[0] = :either(part, conditions[0])
+      :next_transition => conditions.insert(0, part)
+    }
+  }
+
+  conditions
+}
+
+test "every kind of long chain of guards gives code that's right, and isn't too deep for C" {
+  odd = Link { joint: each(Joint.all), is_negated: each(false, true) }
+  even = Link { joint: each(Joint.all), is_negated: each(false, true) }
+  links = List.filled_by(130, at => if at % 2 == 0 { even } else { odd })
+  conditions = chain_of(links)
+
+  // Another event may have named the guards first, and in the opposite order.
+  backward = List.filled_by(links.size, at => "g{at}").reversed().join(" and ")
+  var text = "chart c \{ state A \{\n" + each("", "on other [{backward}]\n")
+  for at, condition in conditions { text += "on e [{condition.text()}] / p{at}\n" }
+  code = generated(text + "} }")
+  expect nesting(code) <= c_nesting_limit
+
+  // These answers leave the result to `last`. Changing one stops the chain at that guard.
+  var onward: Answers = ["last"]
+  for at, link in links {
+    if (link.joint is :both) != link.is_negated { onward.push("g{at}") }
+  }
+
+  running = device.load(code, "c")
+  for stop in ["g0", "g1", "g64", "g65", "g128", "g129", "last", "nowhere"] {
+    answers = if onward.has(stop) { onward.filter(guard => guard != stop) } else { onward + [stop] }
+    first = conditions.find_where(condition => condition.holds(answers))
+    expect running.call("on_e", 0, answers).actions.join(" ") == (first.map(at => "p{at}") else "")
+  }
 }
 
 test "the state's type is the smallest that holds its numbers" {
