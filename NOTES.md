@@ -26,6 +26,7 @@ None.
 - Guards are taken to be independent. A combination counts as reachable if any answers lead to it.
 - Equivalence goes by meaning: `[not (a or b)]` matches `[not b and not a]`, and an exit action
   matches a transition's action of the same name.
+- A case whose `if`s would be nested more than 62 deep, past what C99 promises, uses jumps instead.
 - State 0 is the start. The same chart always gets the same numbers, but an edit may change them.
 - The state variable is the smallest unsigned type that fits, and is set after the actions have run.
 - The chart itself may have transitions, which apply in every state, and entry actions, which run

@@ -2,13 +2,17 @@
 //
 // A node that several tests lead to is written just once, after them, and is reached by falling
 // through or by a jump forward. Copying it into each branch would double the code for every
-// transition with a guard such as `a and b`.
+// transition with a guard such as `a and b`. If the `if`s would still lie too deep for C, every
+// node is written that way, and then none is inside another.
 part proofs/layout
 
 import ./chart { Answers }
 import ./diagram { Test, leads_to, result_at, starts_from }
 import ./machine { Machine, Outcome }
 import ./running { Run }
+
+// C99 promises 127 levels of blocks. The function takes one, and its `switch` and each `if` two.
+const max_depth_of_ifs = 62
 
 pub data Check { guard: Size, answer: Bool }
 
@@ -77,8 +81,27 @@ spec fn is_covered(
 fn statements_for(flat: Machine, state: Size, event: Size) -> List<Statement> {
   claim is_laid_out(flat, state, event, result)
 
+  nested = statements_sharing(flat, state, event, min_uses: 2)
+  if depth_of_ifs(nested) <= max_depth_of_ifs { return nested }
+  statements_sharing(flat, state, event, min_uses: 1)
+}
+
+fn depth_of_ifs(statements: [Statement]) -> Int {
+  var depth = 0, deepest = 0
+  for statement in statements {
+    if statement is :begin_if(_) { depth += 1 }
+    if statement is :end_if { depth -= 1 }
+    deepest = max(deepest, depth)
+  }
+
+  deepest
+}
+
+fn statements_sharing(flat: Machine, state: Size, event: Size, min_uses: Int) -> List<Statement> {
+  claim is_laid_out(flat, state, event, result)
+
   top = flat.reactions[state][event]
-  shared = shared_nodes(flat, top)
+  shared = shared_nodes(flat, top, min_uses)
   var labels = Map<Size, Size>()
   for label, node in shared { labels[node] = label }
 
@@ -102,8 +125,8 @@ fn statements_for(flat: Machine, state: Size, event: Size) -> List<Statement> {
   writer.statements
 }
 
-// The nodes that more than one test leads to, each before any that it leads to.
-fn shared_nodes(flat: Machine, top: Size) -> List<Size> {
+// The nodes that at least `min_uses` tests lead to, each before any that it leads to.
+fn shared_nodes(flat: Machine, top: Size, min_uses: Int) -> List<Size> {
   claim top < flat.diagrams.nodes.size and every node in result { node < flat.diagrams.nodes.size }
   claim every later in 0..result.size {
     every earlier in 0..later {
@@ -121,7 +144,7 @@ fn shared_nodes(flat: Machine, top: Size) -> List<Size> {
     uses.increment(test.no)
   }
 
-  nodes.reversed().filter(node => uses.get(node) is some(count) and count > 1)
+  nodes.reversed().filter(node => uses.get(node) is some(count) and count >= min_uses)
 }
 
 // `following` is the node that runs next if these statements fall through.

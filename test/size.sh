@@ -49,3 +49,14 @@ awk 'BEGIN {
 }' > chart
 expect_table 1 1
 test "$(wc -c < out.c)" -lt 10000000
+
+# A very deep guard, whose `and` and `or` take turns.
+awk 'BEGIN {
+  printf "chart c { state A { on e ["
+  for (n = 0; n < 100000; n++) printf "g%d %s (", n, n % 2 ? "and" : "or"
+  printf "g"
+  for (n = 0; n < 100000; n++) printf ")"
+  print "] / p } }"
+}' > chart
+expect_table 1 1
+test "$(wc -c < out.c)" -lt 20000000
