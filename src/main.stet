@@ -49,6 +49,7 @@ fn run(options: Options) {
   // No code is written for a chart that's refused.
   claim before io.save_or_print(_, _) { generate.generate returned _ }
   claim never uses files except [files.read, io.save_or_print]
+  claim never uses Stdout except [io.save_or_print]
 
   chart_bytes = read_chart(options)
 
