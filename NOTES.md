@@ -1,7 +1,12 @@
 # Notes
 
 ## Open questions about the spec
-None.
+- **May the tool choose the order in which guards are asked?** Today it's the order in which they
+  first appear in the chart, as README.md promises. With that order, an unrelated line can double
+  another transition's code for each pair of guards: a chart of 565 bytes gives 220 MB of C, and 3 KB
+  with its two states swapped (README.md, "The output"). The alternative is to drop the promise and
+  have the tool search for a good order. That would change the code of existing charts, and would
+  cure most such cases but not all.
 
 ## Rules that must always hold
 1. An inner state's enabled transition always takes priority over its parent's.

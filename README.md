@@ -14,7 +14,8 @@ Build it with `stet release -o out/flatchart`. Then:
 A chart named `-` is read from standard input, and without `-o` the output is printed. The exit code
 is 1 for a mistake in the chart, 2 for a wrong command line or a chart that can't be read, and 3 if
 the output can't be written. A state that's never entered, or a transition that's never taken, gets
-a warning.
+a warning. `-o` refuses to replace the chart, but can't recognize one that another program changed on
+its way through a pipe.
 
 ## Charts
 
@@ -83,9 +84,16 @@ then `lamp_on_EVENT()` for each event.
   no side effects.
 - One event must finish before the next starts, so queue any that come from an action or an interrupt.
 
-Regions multiply. Sixteen independent two-state regions make 65,536 states, which takes about 2 s
-and 600 MB, and each further region doubles that. The only limits are memory, and the stack
-for a condition that's nested more than 100,000 deep.
+A small chart can give a great deal of code, with no warning:
+- **Regions multiply the states.** Sixteen independent two-state regions make 65,536 states, which
+  takes about 2 s and 600 MB, and each further region doubles that.
+- **Regions that guard the same event multiply its code,** since every mix of their actions is
+  written out. Ten two-state regions, each with a guard of its own on `tick`, give 230 MB of C.
+- **Guards that belong together should first appear together.** If `[on1 or on2 or ...]` comes before
+  `[on1 and hot1 or on2 and hot2 or ...]`, each pair doubles the code, and 20 pairs give 220 MB. With
+  the paired condition written first, it's 3 KB.
+
+The only limits are memory, and the stack for a condition that's nested more than 100,000 deep.
 
 ## What's proved, and what's tested
 
@@ -124,7 +132,8 @@ don't show that the tool finishes, or that it never stops with an internal error
 - That the table has no row for a combination that can't be reached, and the warnings.
 - Printing the table and the C: the names, the labels, the `switch`, the start function and the
   state's type. So too that a C compiler reads the statements as src/running.stet does.
-- That guards are asked in the order in which they first appear.
+- That guards are asked in the order in which they first appear, and that the `if`s are never nested
+  deeper than C99 allows.
 - The exit codes, and that `--out` is replaced whole or not at all, and is never the chart.
 
 On random charts, the generated text is run from every row of its table, for every event and all
