@@ -1,26 +1,26 @@
 # Notes
 
 ## Open questions about the spec
-- **May the tool choose the order in which guards are asked?** Today it's the order in which they
-  first appear in the chart, as README.md promises. With that order, an unrelated line can double
-  another transition's code for each pair of guards: a chart of 565 bytes gives 220 MB of C, and 3 KB
-  with its two states swapped (README.md, "The output"). The alternative is to drop the promise and
-  have the tool search for a good order. That would change the code of existing charts, and would
-  cure most such cases but not all.
+None.
 
 ## Rules that must always hold
 1. An inner state's enabled transition always takes priority over its parent's.
-2. Exits run from the inside out, and entries from the outside in.
+2. Exits run from the inside out, and entries from the outside in. Every step ends in a legal
+   combination, whatever it resumes.
 3. States are merged only when their guards, actions and destinations are equivalent for every
    event, and states that are equivalent are always merged.
 4. The generated functions run just the actions that the chart asks for, in its order, whatever
    events arrive and whatever the guards answer.
-5. The table lists every reachable combination of states once, under the number that the generated
-   code holds while the chart is in it.
+5. The table lists every reachable combination once, with what its inactive states remember, under
+   the number that the generated code holds while the chart is in it.
 6. A chart with a mistake is refused with its line, and no code is written.
 7. No event runs the chart's own entry or exit actions, in any state, whatever the guards answer.
+8. A state with history that's entered with no target inside it resumes just what was active at its
+   last exit, whatever events came between, unless it was told to forget.
 
 ## Other rules
+- Guards are asked in the order in which they first appear, even where another order would give far
+  less code. The owner has decided that the promise matters more.
 - The output language is a small subset of C, so that a device's own compiler takes it.
 - An enabled transition in any one region silences the parallel state's own, even if it has no
   target or loses a clash.
@@ -37,9 +37,13 @@
 - The chart itself may have transitions, which apply in every state, and entry actions, which run
   at the start. It's never exited, so exit actions of its own never run.
 - Sibling states need different names. `entry` and `exit` may be repeated, and add up.
+- A state remembers even when it's exited along with a state around it, and keeps that when an outer
+  state's history goes unused. If both have history, each has its own clause in the table.
+- `deep` and `afresh` stand on the same line as the word before them.
 - A line may be broken after a comma or inside a condition. `not` binds tightest, and `or` loosest.
-- Only the first mistake that's found is reported. `initial` is looked up at its state's closing
-  brace, and targets after the whole chart has been read. Warnings don't change the exit code.
+- Only the first mistake that's found is reported. A state's closing brace is where `history` with
+  no states inside is found, and then where `initial` is looked up. Targets are looked up after the
+  whole chart has been read. Warnings don't change the exit code.
 - The target of the chart's own transition is looked for among the top-level states first.
 - The file that `--out` names is replaced whole or not at all, and may not be the chart. A file
   with just the chart's bytes counts as the chart, since that's all that a pipe can show.
