@@ -20,14 +20,14 @@ pub fn compile(source: Chart) -> Compiled {
   claim step.is_start(source, result.merged.machine.start_actions, rows[0])
 
   // No row is repeated, and each one's number is a state that layout.cases_for covers.
-  claim rows.all_distinct(active => active)
+  claim rows.all_distinct(combination => combination)
   claim every number in numbers { number < result.merged.machine.reactions.size }
 
   // From a legal row, whatever layout.cases_for writes for its number follows the chart.
-  claim every row, active in rows {
+  claim every row, combination in rows {
     every event in 0..source.events.size {
       every statements: List<Statement> {
-        if step.is_legal(source.states, active)
+        if step.is_legal(source.states, combination.active)
             and layout.is_laid_out(result.merged.machine, numbers[row], event, statements) {
           every answers: Answers {
             follows_chart(source, rows, numbers, row, event, statements, answers)
@@ -55,7 +55,7 @@ spec fn follows_chart(
   answers: Answers,
 ) -> Bool {
   0 <= row < rows.size == numbers.size and any next in 0..rows.size {
-    step.is_legal(source.states, rows[next]) and any actions: List<Size> {
+    step.is_legal(source.states, rows[next].active) and any actions: List<Size> {
       flatten.is_reaction(source, rows[row], event, answers, actions, rows[next])
         and running.does(statements, numbers[row], answers, actions, numbers[next])
     }

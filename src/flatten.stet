@@ -17,23 +17,23 @@ pub data Flattened {
 // run `actions` and lead to `next`.
 pub spec fn is_reaction(
   source: Chart,
-  active: [Size],
+  from: Combination,
   event: Int,
   answers: Answers,
   actions: [Size],
-  next: [Size],
+  next: Combination,
 ) -> Bool {
   opaque
 
   any taken: List<Size> {
     priority.is_right_choice(
       source.transitions,
-      candidates_of(source, active, event),
+      candidates_of(source, from.active, event),
       answers,
       taken,
     )
-      and actions == step.actions_of(source, active, taken)
-      and next == step.next_of(source, active, taken)
+      and actions == step.actions_of(source, from, taken)
+      and step.leads_to(source, from, taken, next)
   }
 }
 
@@ -63,7 +63,7 @@ pub spec fn reacts_rightly(
     result_at(nodes, top, answers) is some(outcome)
       and outcome.sequence < sequences.size
       and outcome.next < combinations.size
-      and step.is_legal(source.states, combinations[outcome.next])
+      and step.is_legal(source.states, combinations[outcome.next].active)
       and is_reaction(
         source,
         combinations[state],
@@ -79,7 +79,7 @@ pub fn flatten(source: Chart) -> Flattened {
   spec flat = result.machine
 
   // No combination is listed twice. The first is the start, which is legal.
-  claim result.combinations.all_distinct(active => active)
+  claim result.combinations.all_distinct(combination => combination)
   claim result.combinations.size > 0
     and step.is_start(source, flat.start_actions, result.combinations[0])
 
@@ -87,7 +87,7 @@ pub fn flatten(source: Chart) -> Flattened {
   claim flat.reactions.size == result.combinations.size
   claim every state, row in flat.reactions {
     row.size == source.events.size and every event, top in row {
-      if step.is_legal(source.states, result.combinations[state]) {
+      if step.is_legal(source.states, result.combinations[state].active) {
         reacts_rightly(
           source, result.combinations, flat.sequences, flat.diagrams.nodes, state, event, top,
         )
@@ -106,7 +106,7 @@ pub fn flatten(source: Chart) -> Flattened {
   _ = search.sequences.number([])  // This is machine.no_actions.
 
   var decisions = Map<List<Size>, Decision>(), reactions = List<List<Size>>()
-  while reactions.size < search.combinations.lists.size {
+  while reactions.size < search.combinations.items.size {
     invariant every state, row in reactions {
       is_right_row(source, search, state, row) and row.size == source.events.size
     }
@@ -122,11 +122,11 @@ pub fn flatten(source: Chart) -> Flattened {
   Flattened {
     machine: Machine {
       start_actions: start.actions,
-      sequences: search.sequences.lists,
+      sequences: search.sequences.items,
       diagrams: search.diagrams,
       reactions,
     },
-    combinations: search.combinations.lists,
+    combinations: search.combinations.items,
     is_taken: search.is_taken,
   }
 }
@@ -163,28 +163,28 @@ fn candidates_by_event(source: Chart, by_state: [List<Size>], active: [Size]) ->
   by_event
 }
 
-// Numbers lists in the order in which they're first seen.
-type Numbering { lists: List<List<Size>> = [], numbers: Map<List<Size>, Size> = Map() }
-  claim every list, number in @numbers { number < @lists.size and @lists[number] == list }
-  claim every number, list in @lists { @numbers.get(list) == number }
+// Numbers items in the order in which they're first seen.
+type Numbering<T: Key + Copy> { items: List<T> = [], numbers: Map<T, Size> = Map() }
+  claim every item, number in @numbers { number < @items.size and @items[number] == item }
+  claim every number, item in @items { @numbers.get(item) == number }
 
-fn Numbering.number(edit self, list: [Size]) -> Size {
-  claim result < @lists.size and @lists[result] == list
-  claim @lists == old @lists
-    or (result == old @lists.size and @lists.size == result + 1 and @lists[..result] == old @lists)
+fn Numbering.number(edit self, take item: T) -> Size {
+  claim result < @items.size and @items[result] == item
+  claim @items == old @items
+    or (result == old @items.size and @items.size == result + 1 and @items[..result] == old @items)
 
-  if @numbers.get(list) is some(number) { return number }
+  if @numbers.get(item) is some(number) { return number }
 
-  number = @lists.size
-  @numbers[copy list] = number
-  @lists.push(copy list)
+  number = @items.size
+  @numbers[item] = number
+  @items.push(item)
   number
 }
 
 // What has been found so far.
 type Search {
-  combinations: Numbering = Numbering {},
-  sequences: Numbering = Numbering {},
+  combinations: Numbering<Combination> = Numbering {},
+  sequences: Numbering<List<Size>> = Numbering {},
   diagrams: Diagrams<Outcome>,
   is_taken: List<Bool>,
 }
@@ -200,14 +200,14 @@ fn Search.row_for(
 ) -> List<Size> {
   proved require is_sound(self) and are_decided(source, decisions)
   proved require is_by_state(source, by_state, source.transitions.size)
-    and state < @combinations.lists.size
+    and state < @combinations.items.size
   claim has_grown(self, old self) and are_decided(source, decisions)
   claim result.size == source.events.size and is_right_row(source, self, state, result)
 
-  active = copy @combinations.lists[state]
+  from = copy @combinations.items[state]
   ignored = @diagrams.leaf(Outcome { sequence: machine.no_actions, next: state })
   var row = List<Size>()
-  for event, candidates in candidates_by_event(source, by_state, active) {
+  for event, candidates in candidates_by_event(source, by_state, from.active) {
     invariant has_grown(self, old self) and are_decided(source, decisions)
     invariant row.size == event and is_right_row(source, self, state, row)
 
@@ -223,7 +223,7 @@ fn Search.row_for(
 
     spec before = self
     decision = decisions[candidates]
-    outcomes = @outcomes_of(source, active, decision)
+    outcomes = @outcomes_of(source, from, decision)
     spec stepped = self
     top = @diagrams.add_with_results(decision, outcomes)
     proof row_stays_right(source, before, self, state, row)
@@ -238,12 +238,12 @@ fn Search.row_for(
 fn Search.outcomes_of(
   edit self,
   source: Chart,
-  active: [Size],
+  from: Combination,
   decision: Decision,
 ) -> List<Outcome?> {
   claim has_grown(self, old self)
   claim result.size == decision.nodes.size
-  claim every at, node in decision.nodes { is_outcome(source, self, active, node, result[at]) }
+  claim every at, node in decision.nodes { is_outcome(source, self, from, node, result[at]) }
 
   var outcomes = List<Outcome?>()
   for at, node in decision.nodes {
@@ -251,7 +251,7 @@ fn Search.outcomes_of(
 
     if node is :leaf(taken) {
       for number in taken { @is_taken[number] = true }
-      made = step.step(source, active, taken)
+      made = step.step(source, from, taken)
       outcomes.push(Outcome {
         sequence: @sequences.number(made.actions),
         next: @combinations.number(made.next),

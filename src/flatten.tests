@@ -17,8 +17,8 @@ test "every reachable combination is found once, and reacts as the model does" (
   reachable = expected.reachable()
   source = parse.parse(expected.text())
   Flattened { machine: flat, combinations, .. } = flatten(source)
-  names = combinations.map(active => {
-    innermost = active.filter(state => source.states[state].kind is :simple)
+  names = combinations.map(combination => {
+    innermost = combination.active.filter(state => source.states[state].kind is :simple)
     innermost.map(state => source.states[state].name).sorted()
   })
 

@@ -77,8 +77,8 @@ test "combinations are merged exactly when the model can't tell them apart" (see
   source = parse.parse(expected.text())
   flat = flatten.flatten(source)
   state_of = merge(flat.machine).state_of
-  names = flat.combinations.map(active => {
-    innermost = active.filter(state => source.states[state].kind is :simple)
+  names = flat.combinations.map(combination => {
+    innermost = combination.active.filter(state => source.states[state].kind is :simple)
     innermost.map(state => source.states[state].name).sorted()
   })
 

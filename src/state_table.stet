@@ -16,7 +16,7 @@ pub fn rows(source: Chart, combinations: [Combination], state_of: [Size]) -> Lis
   var lines: List<Text> = ["{heading.pad_end(width)}  Active in the chart (line)"]
   order = List.filled_by(combinations.size, at => at).sorted_by(at => state_of[at])
   for at in order {
-    active = combinations[at].filter_map(state => names[state]).join(", ")
+    active = combinations[at].active.filter_map(state => names[state]).join(", ")
     lines.push("{"{state_of[at]}".pad_start(width)}  {active}")
   }
 

@@ -5,8 +5,9 @@ part proofs/entering, proofs/routes, proofs/legal
 import ./chart { Chart, Route, State, is_inside, is_rising, is_tree, is_within, parent_of }
 import ./priority
 
-// The active states, parents included, in rising order.
-pub type Combination = List<Size>
+pub data Combination {
+  active: List<Size>,  // The active states, parents included, in rising order.
+}
 
 pub data Step { actions: List<Size>, next: Combination }
 
@@ -41,10 +42,10 @@ spec fn is_parallel(states: [State], state: Int) -> Bool {
 }
 
 // The transitions belong to active states, and no two of them clash.
-pub spec fn can_take(source: Chart, active: [Size], taken: [Size]) -> Bool {
-  is_legal(source.states, active)
+pub spec fn can_take(source: Chart, from: Combination, taken: [Size]) -> Bool {
+  is_legal(source.states, from.active)
     and (every number in taken {
-      number < source.transitions.size and active.has(source.transitions[number].source.first)
+      number < source.transitions.size and from.active.has(source.transitions[number].source.first)
     })
     and (every later in 0..taken.size {
       every earlier in 0..later {
@@ -54,17 +55,17 @@ pub spec fn can_take(source: Chart, active: [Size], taken: [Size]) -> Bool {
 }
 
 // All the exits come first, then the transitions' own actions, and then all the entries.
-pub spec fn actions_of(source: Chart, active: [Size], taken: [Size]) -> [Size] {
-  exits_of(active, routes_in(source, taken))
+pub spec fn actions_of(source: Chart, from: Combination, taken: [Size]) -> [Size] {
+  exits_of(from.active, routes_in(source, taken))
       .flat_map(state => source.states.get(state)?.on_exit else [])
     + taken.flat_map(number => source.transitions.get(number)?.actions else [])
     + entries_of(source.states, routes_in(source, taken))
       .flat_map(state => source.states.get(state)?.on_entry else [])
 }
 
-pub spec fn next_of(source: Chart, active: [Size], taken: [Size]) -> [Int] {
-  range_list(0, source.states.size)
-    .filter(state => is_next(source.states, active, routes_in(source, taken), state))
+pub spec fn leads_to(source: Chart, from: Combination, taken: [Size], next: Combination) -> Bool {
+  next.active == range_list(0, source.states.size)
+    .filter(state => is_next(source.states, from.active, routes_in(source, taken), state))
 }
 
 spec fn routes_in(source: Chart, taken: [Size]) -> [Route] {
@@ -92,7 +93,8 @@ spec fn is_next(states: [State], active: [Int], routes: [Route], state: Int) -> 
 }
 
 // Every active compound state is in its initial child, and they're entered from the outside in.
-pub spec fn is_start(source: Chart, actions: [Size], active: [Size]) -> Bool {
+pub spec fn is_start(source: Chart, actions: [Size], first: Combination) -> Bool {
+  active = first.active
   is_legal(source.states, active)
     and is_outside_in(source.states, active)
     and actions == active.flat_map(state => source.states[state].on_entry)
@@ -108,35 +110,37 @@ pub fn start(source: Chart) -> Step {
   route = Route { target: initial, leaves: source.states[initial].span, enters: initial }
   entries: List<Size> = [chart.root] + entry_order(source.states, [route])
   proof start_is_legal(source.states, route, entries[1..])
-  Step { actions: entries.flat_map(state => source.states[state].on_entry), next: entries }
+  actions = entries.flat_map(state => source.states[state].on_entry)
+  Step { actions, next: Combination { active: entries } }
 }
 
-pub fn step(source: Chart, active: [Size], taken: [Size]) -> Step {
-  spec is_possible = can_take(source, active, taken)
-  claim if is_possible { result.actions == actions_of(source, active, taken) }
-  claim if is_possible { result.next == next_of(source, active, taken) }
+pub fn step(source: Chart, from: Combination, taken: [Size]) -> Step {
+  spec is_possible = can_take(source, from, taken)
+  claim if is_possible { result.actions == actions_of(source, from, taken) }
+  claim if is_possible { leads_to(source, from, taken, result.next) }
 
   // It ends in a legal combination, in which every transition's target is active.
-  claim if is_possible { is_legal(source.states, result.next) }
+  claim if is_possible { is_legal(source.states, result.next.active) }
   claim if is_possible {
     every number in taken {
-      if source.transitions[number].route is some(route) { result.next.has(route.target) }
+      if source.transitions[number].route is some(route) { result.next.active.has(route.target) }
     }
   }
 
   // No state is entered while it's still active.
   claim if is_possible {
-    every state in active {
+    every state in from.active {
       if is_entered_by(source.states, routes_in(source, taken), state) {
         is_left_by(routes_in(source, taken), state)
       }
     }
   }
 
+  active = from.active
   routes = routes_of(source, taken)
   exits = exit_order(source.states, active, routes)
   proof if is_possible {
-    routes_fit(source, active, taken)
+    routes_fit(source, from, taken)
     entries_are_new(source.states, active, routes)
   }
 
@@ -146,7 +150,7 @@ pub fn step(source: Chart, active: [Size], taken: [Size]) -> Step {
     + taken.flat_map(transition => source.transitions[transition].actions)
     + entries.flat_map(state => source.states[state].on_entry)
 
-  prove if is_possible { actions == actions_of(source, active, taken) } by {
+  prove if is_possible { actions == actions_of(source, from, taken) } by {
     lists_in_order(
       entries,
       source.states.size,
@@ -162,7 +166,7 @@ pub fn step(source: Chart, active: [Size], taken: [Size]) -> Step {
         .flat_map(state => source.states.get(state)?.on_entry else [])
   }
 
-  next = combination_after(active, routes, entries)
+  next = active_after(active, routes, entries)
   proof if is_possible {
     lists_in_order(next, source.states.size, state => is_next(source.states, active, routes, state))
     step_is_legal(source.states, active, routes, next)
@@ -171,7 +175,7 @@ pub fn step(source: Chart, active: [Size], taken: [Size]) -> Step {
     }
   }
 
-  Step { actions, next }
+  Step { actions, next: Combination { active: next } }
 }
 
 fn routes_of(source: Chart, taken: [Size]) -> List<Route> {
@@ -180,7 +184,7 @@ fn routes_of(source: Chart, taken: [Size]) -> List<Route> {
   taken.filter_map(transition => source.transitions[transition].route)
 }
 
-fn combination_after(active: [Size], routes: [Route], entries: [Size]) -> Combination {
+fn active_after(active: [Size], routes: [Route], entries: [Size]) -> List<Size> {
   claim every state: Size {
     result.has(state)
       == ((active.has(state) and not is_left_by(routes, state)) or entries.has(state))

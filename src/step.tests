@@ -38,7 +38,7 @@ fn nested(transitions: Str) -> Chart {
 
 fn describe(source: Chart, taken: Step) -> Text {
   actions = taken.actions.map(action => source.actions[action]).join(" ")
-  states = taken.next[1..].map(state => source.states[state].name).join(" ")
+  states = taken.next.active[1..].map(state => source.states[state].name).join(" ")
   "{actions} => {states}"
 }
 

@@ -8,8 +8,8 @@ pub data Warning { line: Int, message: Text }
 // Says nothing about what's inside a state that's already been reported.
 pub fn warnings(source: Chart, flat: Flattened) -> List<Warning> {
   var is_reached = List.filled(source.states.size, false), found = List<Warning>()
-  for active in flat.combinations {
-    for state in active { is_reached[state] = true }
+  for combination in flat.combinations {
+    for state in combination.active { is_reached[state] = true }
   }
 
   for number, state in source.states {

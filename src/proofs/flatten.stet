@@ -47,24 +47,24 @@ spec fn are_decided(source: Chart, decisions: Map<List<Size>, Decision>) -> Bool
 }
 
 spec fn is_sound(search: Search) -> Bool {
-  search.sequences.lists.size > 0 and search.sequences.lists[machine.no_actions].size == 0
+  search.sequences.items.size > 0 and search.sequences.items[machine.no_actions].size == 0
 }
 
-spec fn starts_with(after: [List<Size>], before: [List<Size>]) -> Bool {
+spec fn starts_with<T: Key + Copy>(after: [T], before: [T]) -> Bool {
   before.size <= after.size and every at in 0..before.size { after[at] == before[at] }
 }
 
 spec fn has_grown(after: Search, before: Search) -> Bool {
-  starts_with(after.combinations.lists, before.combinations.lists)
-    and starts_with(after.sequences.lists, before.sequences.lists)
+  starts_with(after.combinations.items, before.combinations.items)
+    and starts_with(after.sequences.items, before.sequences.items)
     and diagram.extends(after.diagrams.nodes, before.diagrams.nodes)
 }
 
 spec fn is_right(source: Chart, search: Search, state: Int, event: Int, top: Size) -> Bool {
-  0 <= state < search.combinations.lists.size
-    and if step.is_legal(source.states, search.combinations.lists[state]) {
+  0 <= state < search.combinations.items.size
+    and if step.is_legal(source.states, search.combinations.items[state].active) {
       reacts_rightly(
-        source, search.combinations.lists, search.sequences.lists, search.diagrams.nodes, state,
+        source, search.combinations.items, search.sequences.items, search.diagrams.nodes, state,
         event, top,
       )
     }
@@ -77,17 +77,17 @@ spec fn is_right_row(source: Chart, search: Search, state: Int, row: [Size]) -> 
 spec fn is_outcome(
   source: Chart,
   search: Search,
-  active: [Size],
+  from: Combination,
   node: Node<List<Size>>,
   outcome: Outcome?,
 ) -> Bool {
-  if node is :leaf(taken) and step.can_take(source, active, taken) {
+  if node is :leaf(taken) and step.can_take(source, from, taken) {
     outcome is some(made)
-      and made.sequence < search.sequences.lists.size
-      and made.next < search.combinations.lists.size
-      and search.sequences.lists[made.sequence] == step.actions_of(source, active, taken)
-      and search.combinations.lists[made.next] == step.next_of(source, active, taken)
-      and step.is_legal(source.states, search.combinations.lists[made.next])
+      and made.sequence < search.sequences.items.size
+      and made.next < search.combinations.items.size
+      and search.sequences.items[made.sequence] == step.actions_of(source, from, taken)
+      and step.leads_to(source, from, taken, search.combinations.items[made.next])
+      and step.is_legal(source.states, search.combinations.items[made.next].active)
   }
 }
 
@@ -98,58 +98,51 @@ proof fn row_stays_right(source: Chart, before: Search, after: Search, state: In
 
 proof fn choice_is_reaction(
   source: Chart,
-  active: [Size],
+  from: Combination,
   event: Int,
   candidates: [Size],
   answers: Answers,
   taken: List<Size>,
   actions: [Size],
-  next: [Size],
+  next: Combination,
 ) {
-  require are_candidates(source, active, event, candidates)
+  require are_candidates(source, from.active, event, candidates)
   require priority.is_right_choice(source.transitions, candidates, answers, taken)
-  require actions == step.actions_of(source, active, taken)
-    and next == step.next_of(source, active, taken)
-  claim is_reaction(source, active, event, answers, actions, next)
+  require actions == step.actions_of(source, from, taken)
+    and step.leads_to(source, from, taken, next)
+  claim is_reaction(source, from, event, answers, actions, next)
 
   all = range_list(0, source.transitions.size)
   prove every number in candidates {
-    all[number] == number and candidates_of(source, active, event).has(number)
+    all[number] == number and candidates_of(source, from.active, event).has(number)
   }
 
   priority.order_is_ignored(
     source.transitions,
     candidates,
-    candidates_of(source, active, event),
+    candidates_of(source, from.active, event),
     answers,
     taken,
   )
 
   // `taken` is the choice that `is_reaction` asks for.
-  unfold is_reaction(source, active, event, answers, actions, next)
+  unfold is_reaction(source, from, event, answers, actions, next)
 }
 
 proof fn nothing_happens(source: Chart, search: Search, state: Size, event: Int, ignored: Size) {
   require is_sound(search)
-    and state < search.combinations.lists.size
+    and state < search.combinations.items.size
     and ignored < search.diagrams.nodes.size
   require search.diagrams.nodes[ignored]
     == :leaf(Outcome { sequence: machine.no_actions, next: state })
-  require are_candidates(source, search.combinations.lists[state], event, [])
+  require are_candidates(source, search.combinations.items[state].active, event, [])
   claim is_right(source, search, state, event, ignored)
 
-  active = search.combinations.lists[state]
-  if step.is_legal(source.states, active) {
-    step.empty_step(source, active)
+  from = search.combinations.items[state]
+  if step.is_legal(source.states, from.active) {
+    step.empty_step(source, from)
     prove every answers: Answers {
-      is_reaction(
-        source,
-        active,
-        event,
-        answers,
-        search.sequences.lists[machine.no_actions],
-        active,
-      )
+      is_reaction(source, from, event, answers, search.sequences.items[machine.no_actions], from)
     }
   }
 }
@@ -164,11 +157,11 @@ proof fn decision_is_followed(
   outcomes: [Outcome?],
   top: Size,
 ) {
-  require state < search.combinations.lists.size and top < search.diagrams.nodes.size
-  require are_candidates(source, search.combinations.lists[state], event, candidates)
+  require state < search.combinations.items.size and top < search.diagrams.nodes.size
+  require are_candidates(source, search.combinations.items[state].active, event, candidates)
   require is_decided(source, candidates, decision) and outcomes.size == decision.nodes.size
   require every at, node in decision.nodes {
-    is_outcome(source, search, search.combinations.lists[state], node, outcomes[at])
+    is_outcome(source, search, search.combinations.items[state], node, outcomes[at])
   }
 
   require every answers: Answers {
@@ -178,17 +171,17 @@ proof fn decision_is_followed(
 
   claim is_right(source, search, state, event, top)
 
-  (combinations, sequences) = (search.combinations.lists, search.sequences.lists)
-  active = combinations[state]
-  if step.is_legal(source.states, active) {
+  (combinations, sequences) = (search.combinations.items, search.sequences.items)
+  from = combinations[state]
+  if step.is_legal(source.states, from.active) {
     prove every answers: Answers {
       result_at(search.diagrams.nodes, top, answers) is some(outcome)
         and outcome.sequence < sequences.size
         and outcome.next < combinations.size
-        and step.is_legal(source.states, combinations[outcome.next])
+        and step.is_legal(source.states, combinations[outcome.next].active)
         and is_reaction(
           source,
-          active,
+          from,
           event,
           answers,
           sequences[outcome.sequence],
@@ -197,14 +190,14 @@ proof fn decision_is_followed(
     } by {
       leaf = diagram.leaf_at(decision.nodes, decision.top, answers)
       if result_at(decision.nodes, decision.top, answers) is some(taken) {
-        prove step.can_take(source, active, taken)
+        prove step.can_take(source, from, taken)
 
         // The leaf that these answers lead to holds the step for what's taken.
-        prove is_outcome(source, search, active, decision.nodes[leaf], outcomes[leaf])
+        prove is_outcome(source, search, from, decision.nodes[leaf], outcomes[leaf])
         if outcomes[leaf] is some(made) {
           choice_is_reaction(
             source,
-            active,
+            from,
             event,
             candidates,
             answers,

@@ -150,15 +150,15 @@ proof fn start_is_legal(states: [State], route: Route, entered: [Int]) {
   }
 }
 
-pub proof fn empty_step(source: Chart, active: [Size]) {
-  require is_legal(source.states, active)
-  claim actions_of(source, active, []).size == 0 and next_of(source, active, []) == active
+pub proof fn empty_step(source: Chart, from: Combination) {
+  require is_legal(source.states, from.active)
+  claim actions_of(source, from, []).size == 0 and leads_to(source, from, [], from)
 
   prove routes_in(source, []).size == 0
 
   lists_in_order(
-    active,
+    from.active,
     source.states.size,
-    state => is_next(source.states, active, routes_in(source, []), state),
+    state => is_next(source.states, from.active, routes_in(source, []), state),
   )
 }

@@ -129,19 +129,19 @@ proof fn entries_are_apart(
   }
 }
 
-proof fn routes_fit(source: Chart, active: [Size], taken: [Size]) {
-  require can_take(source, active, taken)
-  claim all_fit(source.states, active, routes_in(source, taken))
+proof fn routes_fit(source: Chart, from: Combination, taken: [Size]) {
+  require can_take(source, from, taken)
+  claim all_fit(source.states, from.active, routes_in(source, taken))
   decreases taken.size
 
   if taken.is_empty() { return }
 
   last = taken[taken.size - 1]
   earlier = taken[..taken.size - 1]
-  routes_fit(source, active, earlier)
+  routes_fit(source, from, earlier)
   if source.transitions[last].route is some(route) {
     prove every other in routes_in(source, earlier) { are_apart(other, route) }
-    route_fits(source.states, active, source.transitions[last].source.first, route)
+    route_fits(source.states, from.active, source.transitions[last].source.first, route)
   }
 }
 
