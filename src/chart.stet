@@ -24,10 +24,14 @@ pub type Kind =
   | compound(initial: Substate)  // One child is active at a time.
   | parallel                     // Every child is a region, and all of them are active together.
 
+// What a state resumes: just its child, or everything inside it.
+pub type History = shallow | deep
+
 pub data State {
   name: Text,
   line: Int,
   kind: Kind,
+  history: History?,
   span: Span,
   parent: Size?,
   children: List<Substate>,

@@ -153,6 +153,25 @@ test "a chart with a mistake is refused with its line, and nothing is written" w
   })
 }
 
+test "plain history in a parallel state is refused" with scenarios {
+  text = `
+    chart heater {
+      state Off { on power -> On }
+      parallel On {
+        history
+        state Fan
+        state Coil
+      }
+    }
+    `
+
+  with_tool(() => {
+    message = "a parallel state enters all its regions, so write `history deep`"
+    expect run_command("-", input: text)
+      == CommandResult { exit_code: 1, stderr: "<stdin>:4:5: error: {message}\n" }
+  })
+}
+
 test "a warning goes to standard error, and doesn't stop the output" with scenarios {
   with_tool(() => {
     expect run_command("- --table", input: "chart c \{ state A\n state B }") == CommandResult {

@@ -1,6 +1,6 @@
 // Reads a chart's text. README.md describes the language.
 import scan
-import ./chart { Chart, Condition, Span, State }
+import ./chart { Chart, Condition, History, Span, State }
 import ./targets { Target }
 
 const blanks = ascii_set(" \t\r")
@@ -15,7 +15,12 @@ fn Names.number(edit self, name: Str) -> Size {
 }
 
 // A state whose closing brace hasn't been read yet.
-type OpenState { state: Size, offset: Size, initial: (Text, Size)? = none }
+type OpenState {
+  state: Size,
+  offset: Size,
+  initial: (Text, Size)? = none,
+  history_at: Size? = none,
+}
 
 // A transition as it's written. Its target may be a state that comes later.
 type Draft {
@@ -76,6 +81,12 @@ fn Parser.eat(edit self, punctuation: Str) -> Bool {
   @input.eat(punctuation)
 }
 
+// The word has to be on this line, though `eat_keyword` alone would skip a line break.
+fn Parser.eat_word(edit self, word: Str) -> Bool {
+  _ = @skip_blanks()
+  @input.rest.starts_with(word) and @input.eat_keyword(word, name_bytes)
+}
+
 fn Parser.skip_lines(edit self) {
   while @eat("\n") {}
 }
@@ -117,13 +128,14 @@ fn Parser.read_item(edit self, state: Size) {
     "state" => return @read_state(state, is_parallel: false)
     "parallel" => return @read_state(state, is_parallel: true)
     "initial" => @read_initial()
+    "history" => return @read_history(state, start)
     "entry" => @states[state].on_entry += @read_actions()
     "exit" => @states[state].on_exit += @read_actions()
     "on" => @read_transition(state)
     else => {
       fail @input.error_at(
         start,
-        "expected `state`, `parallel`, `initial`, `entry`, `exit` or `on`",
+        "expected `state`, `parallel`, `initial`, `history`, `entry`, `exit` or `on`",
       )
     }
   }
@@ -165,6 +177,7 @@ fn Parser.open_state(edit self, name: Str, offset: Size, is_parallel: Bool) {
     name,
     line: @lines.line_at(offset),
     kind: if is_parallel { :parallel } else { :simple },
+    history: none,
     span: Span { first: state, end: state + 1 },
     parent,
     children: [],
@@ -174,10 +187,14 @@ fn Parser.open_state(edit self, name: Str, offset: Size, is_parallel: Bool) {
 }
 
 fn Parser.close_state(edit self) {
-  OpenState { state, offset, initial } = @open.pop() else panic("a state is open")
+  OpenState { state, offset, initial, history_at } = @open.pop() else panic("a state is open")
   end = @states.size
   edit closed = @states[state]
   closed.span = Span { first: state, end }
+
+  if history_at is some(at) and closed.children.is_empty() {
+    fail @input.error_at(at, "`{closed.name}` has no states inside it for `history` to remember")
+  }
 
   if initial is some((name, at)) {
     if closed.kind is :parallel {
@@ -200,6 +217,22 @@ fn Parser.read_initial(edit self) {
   edit innermost = @open[@open.size - 1]
   if innermost.initial is not none { fail @input.error_at(start, "`initial` is given twice") }
   innermost.initial = (name, start)
+}
+
+fn Parser.read_history(edit self, state: Size, start: Size) {
+  history: History = if @eat_word("deep") { :deep } else { :shallow }
+  @expect_item_end()
+  if state == chart.root {
+    fail @input.error_at(start, "the chart itself has no `history`, since it's never exited")
+  }
+
+  if @states[state].history is not none { fail @input.error_at(start, "`history` is given twice") }
+  if history is :shallow and @states[state].kind is :parallel {
+    fail @input.error_at(start, "a parallel state enters all its regions, so write `history deep`")
+  }
+
+  @states[state].history = history
+  @open[@open.size - 1].history_at = start
 }
 
 fn Parser.read_actions(edit self) -> List<Size> {

@@ -93,7 +93,7 @@ expect mistake("chart c \{\n state A \{") == "2:8: `A` has no closing brace"
 expect mistake_in("}") == "3:1: expected nothing after the chart"
 
 expect mistake_in("stat B")
-  == "2:1: expected `state`, `parallel`, `initial`, `entry`, `exit` or `on`"
+  == "2:1: expected `state`, `parallel`, `initial`, `history`, `entry`, `exit` or `on`"
 
 expect mistake_in("state A") == "2:7: there's already a state `A` on line 1"
 expect mistake_in("state 9lives") == "2:7: expected a state's name"
@@ -112,6 +112,36 @@ expect mistake_in("on e [] -> A") == "2:7: expected a guard's name"
 expect mistake_in("on e [a and or]") == "2:13: expected a guard's name"
 expect mistake_in("on e [(a] -> A") == "2:9: expected `and`, `or` or `)`"
 expect mistake_in("on e / a -> A") == "2:10: expected the end of the line"
+
+test "history may stand anywhere in a state with states inside" {
+  parsed = parse(`
+    chart c {
+      state history { history; state deep }
+      parallel P { state A; history  deep # why
+      }
+    }
+    `)
+
+  expect parsed.states.map(state => state.history) == [none, :shallow, none, :deep, none]
+}
+
+test "history is refused where it has nothing to remember, or is given twice" {
+  item = each("history", "history deep")
+  expect mistake_in(item) == "2:1: the chart itself has no `history`, since it's never exited"
+  expect mistake_in("state B \{\n{item}\n}")
+    == "3:1: `B` has no states inside it for `history` to remember"
+  expect mistake_in("state B \{ {each("history", "history deep")}; state C\n{item} }")
+    == "3:1: `history` is given twice"
+}
+
+expect mistake_in("parallel P \{\nhistory deep\n}")
+  == "3:1: `P` has no states inside it for `history` to remember"
+
+expect mistake_in("parallel P \{ state B\nhistory }")
+  == "3:1: a parallel state enters all its regions, so write `history deep`"
+
+expect mistake_in("state B \{ state C; history deeper }") == "2:28: expected the end of the line"
+expect mistake_in("state B \{ state C; history\ndeep }").starts_with("3:1: expected `state`")
 
 test "a missing state is only reported once all that could hold it has been read" {
   expect mistake_in("on e -> B\nentry") == "3:6: expected an action's name"
