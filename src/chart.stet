@@ -68,6 +68,7 @@ pub data Transition {
 
 pub type Chart {
   pub readonly states: List<State>,
+  pub readonly keepers: List<Size?>,  // For each state, the innermost one whose history covers it.
   pub readonly transitions: List<Transition> = [],
   pub readonly events: List<Text>,
   pub readonly guards: List<Text>,
@@ -157,7 +158,24 @@ pub fn Chart.new(
   if not is_laid_out(states) { panic("the states don't form a tree") }
 
   proof layout_is_tree(states)
-  Chart { states, events, guards, actions }
+  Chart { keepers: keepers_of(states), states, events, guards, actions }
+}
+
+fn keepers_of(states: [State]) -> List<Size?> {
+  // For each state, the innermost one with deep history that it's within.
+  var deep_ones = List<Size?>(), keepers = List<Size?>()
+  for at, state in states {
+    var deep: Size? = none, keeper: Size? = none
+    if state.parent is some(parent) {
+      deep = deep_ones[parent]
+      keeper = if states[parent].history is none { deep } else { parent }
+    }
+
+    deep_ones.push(if state.history is :deep { at } else { deep })
+    keepers.push(keeper)
+  }
+
+  keepers
 }
 
 pub fn Chart.add_transition(
@@ -187,10 +205,10 @@ pub fn Chart.add_transition(
 
 pub fn Chart.name(self) -> Str { @states[root].name }
 
-// A state's full name, such as On.Heating.
-pub fn path_of(states: [State], state: Size) -> Text {
+// A state's full name, such as On.Heating, or the part of it that's below an outer state.
+pub fn path_of(states: [State], state: Size, below: Size = root) -> Text {
   var names = List<Str>(), at = state
-  while states[at].parent is some(parent) {
+  while at != below and states[at].parent is some(parent) {
     names.push(states[at].name)
     at = parent
   }

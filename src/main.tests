@@ -142,6 +142,89 @@ test "a state that spells out the chart's transition is merged with one that doe
   })
 }
 
+fn expect_rows(chart_text: Str, rows: [Str]) {
+  with_tool(() => {
+    expect run_command("- --table", input: chart_text)
+      == CommandResult { stdout: "State  Active in the chart (line)\n{rows.join("\n")}\n" }
+  })
+}
+
+test "plain history resumes the child, which starts at its own initial state" with scenarios {
+  text = `
+    chart radio {
+      state On {
+        history
+        on power -> Off
+        state Tuner { entry tune; on mode -> Disc }
+        state Disc {
+          state Stopped { entry park; on play -> Playing }
+          state Playing { entry spin }
+        }
+      }
+      state Off { on power -> On }
+    }
+    `
+
+  expect_rows(text, [
+    "    0  On.Tuner (5)",
+    "    1  Off (11)",
+    "    2  On.Disc.Stopped (7)",
+    "    3  Off (11); On remembers Disc (6)",
+    "    4  On.Disc.Playing (8)",
+  ])
+}
+
+test "deep history resumes the innermost state, but not on a transition inside" with scenarios {
+  text = `
+    chart player {
+      state On {
+        history deep
+        on power -> Off
+        state Tuner { entry tune; on mode -> Disc }
+        state Disc {
+          on mode -> Tuner
+          state Stopped { entry park; on play -> Playing }
+          state Playing { entry spin }
+        }
+      }
+      state Off { on power -> On }
+    }
+    `
+
+  expect_rows(text, [
+    "    0  On.Tuner (5)",
+    "    1  Off (12)",
+    "    2  On.Disc.Stopped (8)",
+    "    3  Off (12); On remembers Disc.Stopped (8)",
+    "    4  On.Disc.Playing (9)",
+    "    5  Off (12); On remembers Disc.Playing (9)",
+  ])
+}
+
+const deep_fan_code: [u8] = embed "../test/deep_fan.expected"
+
+test "deep history resumes every region, unless the target is in one of them" with scenarios {
+  text = `
+    chart fan {
+      parallel On {
+        history deep
+        on power -> Off
+        state Motor {
+          state Slow { entry slow; on speed -> Fast }
+          state Fast { entry fast }
+        }
+        state Lamp {
+          state Dark { entry dark; on light -> Lit }
+          state Lit { entry lit }
+        }
+      }
+      state Off { on power -> On; on night -> Slow }
+    }
+    `
+
+  expect_code(text, deep_fan_code)
+}
+
 test "a chart with a mistake is refused with its line, and nothing is written" with scenarios {
   with_tool(() => {
     refusal = CommandResult { exit_code: 1, stderr: "bad:2:21: error: there's no state `B`\n" }

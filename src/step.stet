@@ -2,11 +2,15 @@
 // in what order the actions run.
 part proofs/entering, proofs/routes, proofs/legal
 
-import ./chart { Chart, Route, State, is_inside, is_rising, is_tree, is_within, parent_of }
+import ./chart {
+  Chart, Route, State, Substate, is_inside, is_rising, is_tree, is_within, parent_of,
+}
+import ./history
 import ./priority
 
 pub data Combination {
-  active: List<Size>,  // The active states, parents included, in rising order.
+  active: List<Size>,      // The active states, parents included, in rising order.
+  remembered: List<Size>,  // What the inactive states remember, as history.stet describes.
 }
 
 pub data Step { actions: List<Size>, next: Combination }
@@ -56,16 +60,20 @@ pub spec fn can_take(source: Chart, from: Combination, taken: [Size]) -> Bool {
 
 // All the exits come first, then the transitions' own actions, and then all the entries.
 pub spec fn actions_of(source: Chart, from: Combination, taken: [Size]) -> [Size] {
-  exits_of(from.active, routes_in(source, taken))
-      .flat_map(state => source.states.get(state)?.on_exit else [])
+  routes = routes_in(source, taken)
+  exits_of(from.active, routes).flat_map(state => source.states.get(state)?.on_exit else [])
     + taken.flat_map(number => source.transitions.get(number)?.actions else [])
-    + entries_of(source.states, routes_in(source, taken))
+    + entries_of(source.states, history.resumable_of(source, from, routes), routes)
       .flat_map(state => source.states.get(state)?.on_entry else [])
 }
 
 pub spec fn leads_to(source: Chart, from: Combination, taken: [Size], next: Combination) -> Bool {
+  routes = routes_in(source, taken)
+  resumable = history.resumable_of(source, from, routes)
   next.active == range_list(0, source.states.size)
-    .filter(state => is_next(source.states, from.active, routes_in(source, taken), state))
+      .filter(state => is_next(source.states, resumable, from.active, routes, state))
+    and next.remembered
+      == resumable.filter(state => not next.active.has(history.keeper_of(source, state)))
 }
 
 spec fn routes_in(source: Chart, taken: [Size]) -> [Route] {
@@ -76,26 +84,35 @@ spec fn exits_of(active: [Size], routes: [Route]) -> [Size] {
   active.filter(state => is_left_by(routes, state)).reversed()
 }
 
-spec fn entries_of(states: [State], routes: [Route]) -> [Int] {
-  range_list(0, states.size).filter(state => is_entered_by(states, routes, state))
+spec fn entries_of(states: [State], resumable: [Int], routes: [Route]) -> [Int] {
+  range_list(0, states.size).filter(state => is_entered_by(states, resumable, routes, state))
 }
 
-spec fn is_left_by(routes: [Route], state: Int) -> Bool {
+pub spec fn is_left_by(routes: [Route], state: Int) -> Bool {
   any route in routes { route.leaves.first <= state < route.leaves.end }
 }
 
-spec fn is_entered_by(states: [State], routes: [Route], state: Int) -> Bool {
-  any route in routes { is_entered(states, route, state) }
+spec fn is_entered_by(states: [State], resumable: [Int], routes: [Route], state: Int) -> Bool {
+  any route in routes { is_entered(states, resumable, route, state) }
 }
 
-spec fn is_next(states: [State], active: [Int], routes: [Route], state: Int) -> Bool {
-  (active.has(state) and not is_left_by(routes, state)) or is_entered_by(states, routes, state)
+spec fn is_next(
+  states: [State],
+  resumable: [Int],
+  active: [Int],
+  routes: [Route],
+  state: Int,
+) -> Bool {
+  (active.has(state) and not is_left_by(routes, state))
+    or is_entered_by(states, resumable, routes, state)
 }
 
 // Every active compound state is in its initial child, and they're entered from the outside in.
+// Nothing is remembered.
 pub spec fn is_start(source: Chart, actions: [Size], first: Combination) -> Bool {
   active = first.active
   is_legal(source.states, active)
+    and first.remembered.is_empty()
     and is_outside_in(source.states, active)
     and actions == active.flat_map(state => source.states[state].on_entry)
     and every state in active {
@@ -108,10 +125,10 @@ pub fn start(source: Chart) -> Step {
 
   :compound(initial) = source.states[chart.root].kind else panic("a chart has a state inside it")
   route = Route { target: initial, leaves: source.states[initial].span, enters: initial }
-  entries: List<Size> = [chart.root] + entry_order(source.states, [route])
+  entries: List<Size> = [chart.root] + entry_order(source.states, [], [route])
   proof start_is_legal(source.states, route, entries[1..])
   actions = entries.flat_map(state => source.states[state].on_entry)
-  Step { actions, next: Combination { active: entries } }
+  Step { actions, next: Combination { active: entries, remembered: [] } }
 }
 
 pub fn step(source: Chart, from: Combination, taken: [Size]) -> Step {
@@ -129,9 +146,10 @@ pub fn step(source: Chart, from: Combination, taken: [Size]) -> Step {
 
   // No state is entered while it's still active.
   claim if is_possible {
+    ways = routes_in(source, taken)
     every state in from.active {
-      if is_entered_by(source.states, routes_in(source, taken), state) {
-        is_left_by(routes_in(source, taken), state)
+      if is_entered_by(source.states, history.resumable_of(source, from, ways), ways, state) {
+        is_left_by(ways, state)
       }
     }
   }
@@ -139,12 +157,13 @@ pub fn step(source: Chart, from: Combination, taken: [Size]) -> Step {
   active = from.active
   routes = routes_of(source, taken)
   exits = exit_order(source.states, active, routes)
+  resumable = history.resumable(source, from, routes)
   proof if is_possible {
     routes_fit(source, from, taken)
-    entries_are_new(source.states, active, routes)
+    entries_are_new(source.states, resumable, active, routes)
   }
 
-  entries = entry_order(source.states, routes)
+  entries = entry_order(source.states, resumable, routes)
 
   actions = exits.flat_map(state => source.states[state].on_exit)
     + taken.flat_map(transition => source.transitions[transition].actions)
@@ -154,28 +173,34 @@ pub fn step(source: Chart, from: Combination, taken: [Size]) -> Step {
     lists_in_order(
       entries,
       source.states.size,
-      state => is_entered_by(source.states, routes, state),
+      state => is_entered_by(source.states, resumable, routes, state),
     )
-    prove entries == entries_of(source.states, routes) and exits == exits_of(active, routes)
+    prove entries == entries_of(source.states, resumable, routes)
+      and exits == exits_of(active, routes)
     prove exits.flat_map(state => source.states[state].on_exit)
       == exits.flat_map(state => source.states.get(state)?.on_exit else [])
     prove taken.flat_map(number => source.transitions[number].actions)
       == taken.flat_map(number => source.transitions.get(number)?.actions else [])
     prove entries.flat_map(state => source.states[state].on_entry)
-      == entries_of(source.states, routes)
+      == entries_of(source.states, resumable, routes)
         .flat_map(state => source.states.get(state)?.on_entry else [])
   }
 
   next = active_after(active, routes, entries)
   proof if is_possible {
-    lists_in_order(next, source.states.size, state => is_next(source.states, active, routes, state))
-    step_is_legal(source.states, active, routes, next)
-    prove every route in routes { is_entered(source.states, route, route.target) } by {
-      target_is_entered(source.states, route, route.target)
+    lists_in_order(
+      next,
+      source.states.size,
+      state => is_next(source.states, resumable, active, routes, state),
+    )
+    step_is_legal(source.states, resumable, active, routes, next)
+    prove every route in routes { is_entered(source.states, resumable, route, route.target) } by {
+      target_is_entered(source.states, resumable, route, route.target)
     }
   }
 
-  Step { actions, next: Combination { active: next } }
+  remembered = history.still_remembered(source, resumable, entries)
+  Step { actions, next: Combination { active: next, remembered } }
 }
 
 fn routes_of(source: Chart, taken: [Size]) -> List<Route> {
@@ -208,7 +233,9 @@ spec fn is_outside_in(states: [State], entries: [Size]) -> Bool {
   }
 }
 
-fn is_left(state: Size, routes: [Route]) -> Bool { routes.any(route => route.leaves.has(state)) }
+pub fn is_left(state: Size, routes: [Route]) -> Bool {
+  routes.any(route => route.leaves.has(state))
+}
 
 fn exit_order(states: [State], active: [Size], routes: [Route]) -> List<Size> {
   // Just the active states that are left exit, and none does so before a state inside it.
@@ -237,15 +264,18 @@ fn exit_order(states: [State], active: [Size], routes: [Route]) -> List<Size> {
   exits
 }
 
-fn entry_order(states: [State], routes: [Route]) -> List<Size> {
+fn entry_order(states: [State], resumable: [Size], routes: [Route]) -> List<Size> {
   proved require is_tree(states)
   claim is_outside_in(states, result)
-  claim every state in result { state < states.size and is_entered_by(states, routes, state) }
-  claim every state in 0..states.size {
-    if is_entered_by(states, routes, state) { result.has(state) }
+  claim every state in result {
+    state < states.size and is_entered_by(states, resumable, routes, state)
   }
 
-  claim if enter_apart(states, routes) { is_rising(result) }
+  claim every state in 0..states.size {
+    if is_entered_by(states, resumable, routes, state) { result.has(state) }
+  }
+
+  claim if enter_apart(states, resumable, routes) { is_rising(result) }
 
   // No transition runs the chart's own entry actions.
   claim not result.has(chart.root)
@@ -254,32 +284,40 @@ fn entry_order(states: [State], routes: [Route]) -> List<Size> {
   for at, route in routes {
     invariant every state in entries {
       chart.root < state < states.size
-        and any done in 0..at { is_entered(states, routes[done], state) }
+        and any done in 0..at { is_entered(states, resumable, routes[done], state) }
     }
 
-    invariant if enter_apart(states, routes) { has_no_repeats(entries) }
+    invariant if enter_apart(states, resumable, routes) { has_no_repeats(entries) }
 
-    entries += entered_by(states, route)
+    entries += entered_by(states, resumable, route)
   }
 
   entries.sort()
   entries
 }
 
+// The states inside `outer` that a transition to it enters, in the chart's order.
+pub fn entered_inside(states: [State], outer: Substate, resumable: [Size]) -> List<Size> {
+  proved require is_tree(states)
+
+  route = Route { target: outer, leaves: states[outer].span, enters: outer }
+  entry_order(states, resumable, [route]).filter(state => state != outer)
+}
+
 // A route enters its outermost state, and then the chosen children of each state that it enters.
-pub spec fn is_entered(states: [State], route: Route, state: Int) -> Bool {
+pub spec fn is_entered(states: [State], resumable: [Int], route: Route, state: Int) -> Bool {
   decreases state
 
   if state <= route.enters { return state == route.enters }
   parent = parent_of(states, state)
   0 <= parent < state
-    and is_chosen(states, route.target, state)
-    and is_entered(states, route, parent)
+    and is_chosen(states, resumable, route.target, state)
+    and is_entered(states, resumable, route, parent)
 }
 
 // A parallel state enters all its regions. Another enters its child on the way to the target, or if
-// the target isn't inside it, its initial one.
-pub spec fn is_chosen(states: [State], target: Int, child: Int) -> Bool {
+// the target isn't inside it, the one that's remembered, or else its initial one.
+pub spec fn is_chosen(states: [State], resumable: [Int], target: Int, child: Int) -> Bool {
   parent = parent_of(states, child)
   0 <= parent < states.size and match states[parent].kind {
     :simple => false
@@ -287,7 +325,7 @@ pub spec fn is_chosen(states: [State], target: Int, child: Int) -> Bool {
     :compound(initial) => if is_inside(states, target, parent) {
       is_within(states, target, child)
     } else {
-      child == initial
+      child == (resumable.first_where(other => parent_of(states, other) == parent) else initial)
     }
   }
 }
@@ -298,40 +336,40 @@ pub spec fn has_no_repeats(numbers: [Int]) -> Bool {
   }
 }
 
-fn entered_by(states: [State], route: Route) -> List<Size> {
+fn entered_by(states: [State], resumable: [Size], route: Route) -> List<Size> {
   proved require is_tree(states)
   claim has_no_repeats(result)
   claim every state in result {
-    route.enters <= state < states.size and is_entered(states, route, state)
+    route.enters <= state < states.size and is_entered(states, resumable, route, state)
   }
 
   claim every state in 0..states.size {
-    if is_entered(states, route, state) { result.has(state) }
+    if is_entered(states, resumable, route, state) { result.has(state) }
   }
 
   var entered: List<Size> = [route.enters], done = 0
   while done < entered.size {
     // The list is its own queue: the states from `done` on still need their children.
-    invariant is_partly_entered(states, route, entered, done)
+    invariant is_partly_entered(states, resumable, route, entered, done)
 
-    children = chosen_children(states, entered[done], route.target)
+    children = chosen_children(states, resumable, entered[done], route.target)
     entered += children
     done += 1
   }
 
   prove every state in 0..states.size {
-    if is_entered(states, route, state) { entered.has(state) }
+    if is_entered(states, resumable, route, state) { entered.has(state) }
   } by {
-    all_are_entered(states, route, entered, state)
+    all_are_entered(states, resumable, route, entered, state)
   }
 
   entered
 }
 
-fn chosen_children(states: [State], state: Size, target: Size) -> List<Size> {
+fn chosen_children(states: [State], resumable: [Size], state: Size, target: Size) -> List<Size> {
   proved require is_tree(states)
   require state < states.size
-  claim are_chosen_children(states, state, target, result)
+  claim are_chosen_children(states, resumable, state, target, result)
 
   proof chart.children_are_inside(states, state)
   match states[state].kind {
@@ -340,6 +378,8 @@ fn chosen_children(states: [State], state: Size, target: Size) -> List<Size> {
     :compound(_) if state != target and states[state].span.has(target) => {
       [chart.child_toward(states, state, target)]
     }
-    :compound(initial) => [initial]
+    :compound(initial) => {
+      [resumable.first_where(child => states[child].parent == state) else initial]
+    }
   }
 }

@@ -1,3 +1,4 @@
+import ./generate
 import ./model
 import ./parse
 
@@ -53,4 +54,22 @@ test "the warnings are on just the lines that the model never reaches" (seed: u3
 
   source = parse.parse(text)
   expect warnings(source, flatten.flatten(source)).map(warning => warning.line) == unused_lines
+}
+
+test "a transition that can only be taken after resuming gets no warning" {
+  text = `
+    chart c {
+      state Off { on power -> On }
+      parallel On {
+        on power -> Off
+        on poke / only_if_neither_region_reacts
+        state Door { <history>; state Shut { on poke; on tick -> Open }; state Open }
+        state Latch { state Free { on tick -> Held }; state Held { on poke } }
+      }
+    }
+    `
+
+  (forgetful, resuming) = (text.replace("<history>", ""), text.replace("<history>", "history"))
+  expect generate.generate(forgetful, :table_only).warnings.map(warning => warning.line) == [5]
+  expect generate.generate(resuming, :table_only).warnings.is_empty()
 }

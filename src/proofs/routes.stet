@@ -69,14 +69,20 @@ proof fn route_fits(states: [State], active: [Int], source: Int, route: Route) {
 }
 
 // Whatever a route enters was inactive, or has just been left by it.
-proof fn entered_was_left(states: [State], active: [Int], route: Route, state: Int) {
+proof fn entered_was_left(
+  states: [State],
+  resumable: [Int],
+  active: [Int],
+  route: Route,
+  state: Int,
+) {
   require is_tree(states) and is_legal(states, active) and fits(states, active, route)
-  require is_entered(states, route, state)
+  require is_entered(states, resumable, route, state)
   claim chart.root < state < states.size and (leaves(route, state) or not active.has(state))
   decreases state
 
   if state > route.enters {
-    entered_was_left(states, active, route, parent_of(states, state))
+    entered_was_left(states, resumable, active, route, parent_of(states, state))
   }
 }
 
@@ -99,6 +105,7 @@ proof fn scope_stays(states: [State], active: [Int], routes: [Route], route: Rou
 // Two routes don't enter children of one state, unless those are different regions.
 proof fn entries_are_apart(
   states: [State],
+  resumable: [Int],
   active: [Int],
   routes: [Route],
   one: Route,
@@ -110,8 +117,8 @@ proof fn entries_are_apart(
     and routes.has(one)
     and routes.has(other)
     and are_apart(one, other)
-  require is_entered(states, one, a)
-    and is_entered(states, other, b)
+  require is_entered(states, resumable, one, a)
+    and is_entered(states, resumable, other, b)
     and parent_of(states, a) == parent_of(states, b)
   claim a != b and is_parallel(states, parent_of(states, a))
   decreases a
@@ -119,11 +126,11 @@ proof fn entries_are_apart(
   parent = parent_of(states, a)
   prove fits(states, active, one) and fits(states, active, other)
   if a > one.enters and b > other.enters {
-    entries_are_apart(states, active, routes, one, other, parent, parent)
+    entries_are_apart(states, resumable, active, routes, one, other, parent, parent)
   } else if a > one.enters {
-    entered_was_left(states, active, one, parent)
+    entered_was_left(states, resumable, active, one, parent)
   } else if b > other.enters {
-    entered_was_left(states, active, other, parent)
+    entered_was_left(states, resumable, active, other, parent)
   } else {
     leaves_a_child(states, active, one)
   }
@@ -146,40 +153,49 @@ proof fn routes_fit(source: Chart, from: Combination, taken: [Size]) {
 }
 
 // No two routes enter the same state.
-spec fn enter_apart(states: [State], routes: [Route]) -> Bool {
+spec fn enter_apart(states: [State], resumable: [Int], routes: [Route]) -> Bool {
   every later in 0..routes.size {
     every earlier in 0..later {
       every state in 0..states.size {
-        not (is_entered(states, routes[earlier], state)
-          and is_entered(states, routes[later], state))
+        not (is_entered(states, resumable, routes[earlier], state)
+          and is_entered(states, resumable, routes[later], state))
       }
     }
   }
 }
 
-proof fn entries_are_new(states: [State], active: [Int], routes: [Route]) {
+proof fn entries_are_new(states: [State], resumable: [Int], active: [Int], routes: [Route]) {
   require all_fit(states, active, routes)
-  claim enter_apart(states, routes)
+  claim enter_apart(states, resumable, routes)
   claim every state in active {
-    if is_entered_by(states, routes, state) { is_left_by(routes, state) }
+    if is_entered_by(states, resumable, routes, state) { is_left_by(routes, state) }
   }
 
   prove every later in 0..routes.size {
     every earlier in 0..later {
       every state in 0..states.size {
-        not (is_entered(states, routes[earlier], state)
-          and is_entered(states, routes[later], state))
+        not (is_entered(states, resumable, routes[earlier], state)
+          and is_entered(states, resumable, routes[later], state))
       }
     }
   } by {
-    entries_are_apart(states, active, routes, routes[earlier], routes[later], state, state)
+    entries_are_apart(
+      states,
+      resumable,
+      active,
+      routes,
+      routes[earlier],
+      routes[later],
+      state,
+      state,
+    )
   }
 
   prove every route in routes {
     every state in active {
-      if is_entered(states, route, state) { leaves(route, state) }
+      if is_entered(states, resumable, route, state) { leaves(route, state) }
     }
   } by {
-    entered_was_left(states, active, route, state)
+    entered_was_left(states, resumable, active, route, state)
   }
 }
