@@ -55,7 +55,12 @@ pub spec fn holds(condition: Condition, answers: Answers) -> Bool {
 }
 
 // Where a transition goes, and the outermost states that it exits and enters on the way.
-pub data Route { target: Size, leaves: Span, enters: Substate } where not leaves.has(root)
+pub data Route {
+  target: Size,
+  leaves: Span,
+  enters: Substate,
+  is_afresh: Bool = false,  // The target and the states inside it forget what they remember.
+} where not leaves.has(root)
 
 pub data Transition {
   line: Int,
@@ -185,14 +190,16 @@ pub fn Chart.add_transition(
   event: Size,
   take condition: Condition,
   target: Substate?,
+  is_afresh: Bool,
   take actions: List<Size>,
 ) {
   claim @states == old @states and @transitions.size == old @transitions.size + 1
   claim @transitions.last() is some(added)
     and added.source.first == source
     and added.route?.target == target
+    and if added.route is some(way) { way.is_afresh == is_afresh }
 
-  route = target.map(state => route_between(@states, source, state))
+  route = target.map(state => Route { ..route_between(@states, source, state), is_afresh })
   @transitions.push(Transition {
     line,
     source: @states[source].span,

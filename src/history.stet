@@ -7,7 +7,7 @@
 //
 // Only alternatives to an initial state are listed. So remembering what a first entry would give is
 // the same as remembering nothing, and each combination can be written in just one way.
-import ./chart { Chart, Route, State, is_inside, is_rising, parent_of }
+import ./chart { Chart, Route, State, is_inside, is_rising, is_within, parent_of }
 import ./step { Combination }
 
 // A child of a compound state, other than the initial one.
@@ -32,7 +32,10 @@ pub spec fn is_resumable(source: Chart, from: Combination, routes: [Route], stat
       or (from.active.has(state)
         and is_alternative(source.states, state)
         and step.is_left_by(routes, keeper)))
-    and not any route in routes { is_inside(source.states, route.target, keeper) }
+    and not any route in routes {
+      is_inside(source.states, route.target, keeper)
+        or (route.is_afresh and is_within(source.states, keeper, route.target))
+    }
 }
 
 pub spec fn resumable_of(source: Chart, from: Combination, routes: [Route]) -> [Int] {
@@ -56,11 +59,11 @@ fn is_noted(source: Chart, routes: [Route], state: Size) -> Bool {
     and state != initial
 }
 
-// A state's history isn't used if the target lies inside it.
+// A state's history isn't used if the target lies inside it, or if it's told to forget.
 fn is_dropped(source: Chart, route: Route, state: Size) -> Bool {
-  source.keepers[state] is some(keeper)
-    and keeper != route.target
-    and source.states[keeper].span.has(route.target)
+  keeper = source.keepers[state] else panic("a remembered state has a keeper")
+  (keeper != route.target and source.states[keeper].span.has(route.target))
+    or (route.is_afresh and source.states[route.target].span.has(keeper))
 }
 
 // A state that's active again needs no memory, since its next exit would replace it.

@@ -15,7 +15,7 @@ fn row_after(text: Str, events: Str) -> Text {
 
 const nested = `
   chart c {
-    state Off { on on -> On; on dark -> Dark }
+    state Off { on on -> On; on dark -> Dark; on calm -> Fan afresh; on new -> On afresh }
     parallel On {
       history deep
       on off -> Off
@@ -53,6 +53,12 @@ test "with the target inside a state, its other regions use only their own histo
 test "a deep history doesn't take in what an inactive state inside it remembers" {
   expect row_after(nested, "on lamp tint lamp off") == "Off; On.Lamp.Lit remembers Cold"
   expect row_after(nested, "on lamp tint lamp off on lamp") == "On.Fan.Still, On.Lamp.Lit.Cold"
+}
+
+test "afresh reaches the states inside the target, and no others" {
+  expect row_after(nested, "on fan lamp tint lamp off new") == "On.Fan.Still, On.Lamp.Dark"
+  expect row_after(nested, "on fan lamp tint off calm")
+    == "On.Fan.Still, On.Lamp.Dark; On.Lamp.Lit remembers Cold"
 }
 
 test "a resumed child uses its own history" {

@@ -225,6 +225,102 @@ test "deep history resumes every region, unless the target is in one of them" wi
   expect_code(text, deep_fan_code)
 }
 
+const washer_code: [u8] = embed "../test/washer.expected"
+
+test "a pause is resumed, and rows merge whatever they remember" with scenarios {
+  text = `
+    chart washer {
+      state Select { on start -> Run afresh }
+      state Run {
+        history
+        entry lock; exit unlock
+        on pause -> Paused
+        state Fill { entry open_valve; exit close_valve; on tick [full] -> Wash }
+        state Wash { entry drum_on; exit drum_off }
+      }
+      state Paused { on start -> Run; on cancel -> Select }
+    }
+    `
+
+  expect_code(text, washer_code)
+}
+
+const menu_code: [u8] = embed "../test/menu.expected"
+
+test "a state that's exited and entered by one transition resumes, unless it's afresh"
+    with scenarios {
+  text = `
+    chart menu {
+      state Open {
+        history
+        initial Sound
+        entry show; exit hide
+        on redraw -> Open / clear
+        on home -> Open afresh
+        on jump -> Clock
+        state Clock { entry clock_in; exit clock_out; on back -> Open }
+        state Sound { entry sound_in; exit sound_out }
+      }
+    }
+    `
+
+  expect_code(text, menu_code)
+}
+
+test "afresh makes every state inside the target forget, entered or not" with scenarios {
+  text = `
+    chart oven {
+      state On {
+        on power -> Off
+        state Bake {
+          history
+          on mode -> Grill
+          state Low { entry low; on knob -> High }
+          state High { entry high }
+        }
+        state Grill {
+          history
+          on mode -> Bake
+          state Half { entry half; on knob -> Full }
+          state Full { entry full }
+        }
+      }
+      state Off { on power -> On afresh }
+    }
+    `
+
+  expect_rows(text, [
+    "    0  On.Bake.Low (7)",
+    "    1  Off (17)",
+    "    1  Off (17); On.Bake remembers High (8)",
+    "    1  Off (17); On.Grill remembers Full (14)",
+    "    1  Off (17); On.Bake remembers High (8); On.Grill remembers Full (14)",
+    "    2  On.Grill.Half (13)",
+    "    3  On.Bake.High (8)",
+    "    4  On.Grill.Full (14)",
+    "    5  On.Grill.Half (13); On.Bake remembers High (8)",
+    "    6  On.Bake.Low (7); On.Grill remembers Full (14)",
+    "    7  On.Grill.Full (14); On.Bake remembers High (8)",
+    "    8  On.Bake.High (8); On.Grill remembers Full (14)",
+  ])
+}
+
+test "history, deep and afresh are still names" with scenarios {
+  text = `
+    chart words {
+      state history { on deep -> afresh / history }
+      state afresh { on history -> deep afresh }
+      state deep { on afresh -> history / deep }
+    }
+    `
+
+  expect_rows(text, [
+    "    0  history (2)",
+    "    1  afresh (3)",
+    "    2  deep (4)",
+  ])
+}
+
 test "a chart with a mistake is refused with its line, and nothing is written" with scenarios {
   with_tool(() => {
     refusal = CommandResult { exit_code: 1, stderr: "bad:2:21: error: there's no state `B`\n" }

@@ -29,6 +29,7 @@ type Draft {
   event: Size,
   condition: Condition,
   target: (Target, Size)?,
+  is_afresh: Bool,
   actions: List<Size>,
 }
 
@@ -62,7 +63,8 @@ pub fn parse(text: Str) -> Chart {
     })
 
     parsed.add_transition(
-      draft.line, draft.source, draft.event, draft.condition, target, draft.actions,
+      draft.line, draft.source, draft.event, draft.condition, target, draft.is_afresh,
+      draft.actions,
     )
   }
 
@@ -251,8 +253,14 @@ fn Parser.read_transition(edit self, source: Size) {
   event = @events.number(name)
   condition = if @eat("[") { @read_enclosed("]") } else { :all([]) }
   target = if @eat("->") { some(@read_target()) } else { none }
+  after_target = @skip_blanks()
+  is_afresh = @eat_word("afresh")
+  if is_afresh and target is none {
+    fail @input.error_at(after_target, "`afresh` needs a target before it")
+  }
+
   actions: List<Size> = if @eat("/") { @read_actions() } else { [] }
-  @drafts.push(Draft { line, source, event, condition, target, actions })
+  @drafts.push(Draft { line, source, event, condition, target, is_afresh, actions })
 }
 
 fn Parser.read_target(edit self) -> (Target, Size) {

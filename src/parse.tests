@@ -143,6 +143,20 @@ expect mistake_in("parallel P \{ state B\nhistory }")
 expect mistake_in("state B \{ state C; history deeper }") == "2:28: expected the end of the line"
 expect mistake_in("state B \{ state C; history\ndeep }").starts_with("3:1: expected `state`")
 
+test "afresh follows a target, which may have that name too" {
+  parsed =
+    parse("chart c \{ state afresh \{ on a -> afresh; on b [g] -> .afresh afresh / afresh } }")
+
+  expect parsed.transitions.map(transition => transition.route?.is_afresh) == [false, true]
+  expect parsed.actions == ["afresh"]
+}
+
+expect mistake_in("on start afresh") == "2:10: `afresh` needs a target before it"
+expect mistake_in("on e [g] afresh -> A") == "2:10: `afresh` needs a target before it"
+expect mistake_in("on e -> A afresh afresh") == "2:18: expected the end of the line"
+expect mistake_in("on e -> A / a afresh") == "2:15: expected the end of the line"
+expect mistake_in("on e -> A\nafresh").starts_with("3:1: expected `state`")
+
 test "a missing state is only reported once all that could hold it has been read" {
   expect mistake_in("on e -> B\nentry") == "3:6: expected an action's name"
   expect mistake_in("initial B\nentry") == "3:6: expected an action's name"
