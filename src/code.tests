@@ -15,7 +15,7 @@ test "the code does what the model does, for any series of events" (
   seed: u32,
   series: List<(u8, u8)>,
 ) {
-  expected = model.random_model(seed)
+  expected = model.random_model(seed, has_history: each(false, true))
   text = expected.text()
   running = device.load(generated(text), "S0")
   var call = running.call("start", -1, []), run = expected.start()
@@ -26,7 +26,7 @@ test "the code does what the model does, for any series of events" (
 
     answers = model.all_answers()[answers_choice % 16]
     call = running.call("on_{event}", call.state, answers)
-    run = expected.react(run.active, event, answers)
+    run = expected.react(run, event, answers)
     expect call.actions == run.actions
     expect Set.of(call.asked).size == call.asked.size
   }

@@ -1,6 +1,7 @@
 import ./formula
 import ./model
 import ./parse
+import ./rows
 
 fn outcome_of(flat: Machine, source: Chart, top: Size, answers: formula.Answers) -> Outcome {
   match flat.diagrams.nodes[top] {
@@ -13,17 +14,13 @@ fn outcome_of(flat: Machine, source: Chart, top: Size, answers: formula.Answers)
 }
 
 test "every reachable combination is found once, and reacts as the model does" (seed: u32) {
-  expected = model.random_model(seed)
+  expected = model.random_model(seed, has_history: each(false, true))
   reachable = expected.reachable()
   source = parse.parse(expected.text())
   Flattened { machine: flat, combinations, .. } = flatten(source)
-  names = combinations.map(combination => {
-    innermost = combination.active.filter(state => source.states[state].kind is :simple)
-    innermost.map(state => source.states[state].name).sorted()
-  })
-
+  names = rows.of(source, combinations)
   expect names.sorted() == reachable.keys().sorted()
-  expect names[0] == expected.innermost(expected.start().active)
+  expect names[0] == expected.row(expected.start())
   expect flat.start_actions.map(action => source.actions[action]) == expected.start().actions
 
   for state, row in flat.reactions {
@@ -32,7 +29,7 @@ test "every reachable combination is found once, and reacts as the model does" (
         run = expected.react(reachable[names[state]], source.events[event], answers)
         outcome = outcome_of(flat, source, top, answers)
         expect flat.sequences[outcome.sequence].map(action => source.actions[action]) == run.actions
-        expect names[outcome.next] == expected.innermost(run.active)
+        expect names[outcome.next] == expected.row(run)
       }
     }
   }

@@ -1,25 +1,29 @@
 import random
 import ./device
 import ./model
+import ./rows
 
-// Reads the table at the top of the code: each combination's number, by its innermost states.
-fn read_table(output: Str, chart_text: Str) -> Map<List<Text>, Int> {
+const separators = ascii_set(". ")
+
+// Reads the table at the top of the code: each combination's number, by its row.
+fn read_table(output: Str, chart_text: Str) -> Map<Text, Int> {
   chart_lines = chart_text.lines()
-  var numbers = Map<List<Text>, Int>()
+  var numbers = Map<Text, Int>()
   for row in output.lines()[3..] {
     if row.is_empty() { break }
 
-    (number, some(active)) = row.trim_prefix("//").trim().cut(' ') else panic("a bad row")
-    var names = List<Text>()
-    for member in active.split(',') {
-      (path, some(line)) = member.trim().trim_suffix(")").cut_text(" (") else panic("no line")
-      name = path.split('.').last() else panic("no name")
-      expect chart_lines[(line.to_int() else panic("a bad line")) - 1] == "state {name} \{"
-      names.push(name)
+    (number, some(rest)) = row.trim_prefix("//").trim().cut(' ') else panic("a bad row")
+    for member in rest.trim_suffix(")").split(')') {
+      (path, some(line)) = member.cut_text(" (") else panic("no line")
+      name = path.split_in(separators).last() else panic("no name")
+      heading = chart_lines[(line.to_int() else panic("a bad line")) - 1]
+      expect heading == "state {name} \{"
+        or (heading == "parallel {name} \{" and path.contains("remembers"))
     }
 
-    expect not numbers.has(names.sorted())
-    numbers[names.sorted()] = number.to_int() else panic("a bad number")
+    names = rows.without_lines(rest.trim())
+    expect not numbers.has(names)
+    numbers[names] = number.to_int() else panic("a bad number")
   }
 
   numbers
@@ -28,7 +32,7 @@ fn read_table(output: Str, chart_text: Str) -> Map<List<Text>, Int> {
 test "from every row of the table, the code acts as the model and ends at the right row" (
   seed: u32,
 ) {
-  expected = model.random_model(seed)
+  expected = model.random_model(seed, has_history: each(false, true))
   text = expected.text()
   output = generate(text, :code_and_table).text
   numbers = read_table(output, text)
@@ -36,14 +40,14 @@ test "from every row of the table, the code acts as the model and ends at the ri
   expect numbers.keys().sorted() == reachable.keys().sorted()
 
   running = device.load(output, "S0")
-  expect running.call("start", -1, []).state == numbers[expected.innermost(expected.start().active)]
+  expect running.call("start", -1, []).state == numbers[expected.row(expected.start())]
   for event in model.events.filter(event => text.contains("on {event}")) {
-    for names, active in reachable {
+    for names, before in reachable {
       for answers in model.all_answers() {
-        run = expected.react(active, event, answers)
+        run = expected.react(before, event, answers)
         call = running.call("on_{event}", numbers[names], answers)
         expect call.actions == run.actions
-        expect call.state == numbers[expected.innermost(run.active)]
+        expect call.state == numbers[expected.row(run)]
       }
     }
   }
@@ -51,7 +55,9 @@ test "from every row of the table, the code acts as the model and ends at the ri
 
 // This doesn't ask the model what should happen, so it holds even if the two share a mistake.
 test "the chart's own entry actions run only at the start, and its exit actions never" (seed: u32) {
-  text = model.random_model(seed).text().replace("chart S0 \{", "chart S0 \{ entry boot; exit halt")
+  text = model.random_model(seed, has_history: each(false, true))
+    .text()
+    .replace("chart S0 \{", "chart S0 \{ entry boot; exit halt")
   output = generate(text, :code_and_table).text
   running = device.load(output, "S0")
   started = running.call("start", -1, []).actions
@@ -88,7 +94,7 @@ fn follow(shape: model.Model, edit active: Set<Int>, actions: [Text]) {
 
 // This too uses only the chart's shape, and none of the model's rules for a transition.
 test "entries and exits pair up, and leave on just the states that the table names" (seed: u32) {
-  shape = model.random_model(Int(seed) * 2)
+  shape = model.random_model(Int(seed) * 2, has_history: each(false, true))
   text = shape.text()
   output = generate(text, :code_and_table).text
   (running, numbers) = (device.load(output, "S0"), read_table(output, text))
@@ -96,10 +102,31 @@ test "entries and exits pair up, and leave on just the states that the table nam
   var rng = random.new(seed), active = Set<Int>(), call = running.call("start", -1, [])
   for _ in 0..100 {
     follow(shape, edit active, call.actions)
-    expect numbers.get(shape.innermost(active)) == call.state
+    innermost = shape.innermost(active)
+    expect numbers.any((row, number) => row.cut(';').0 == innermost and number == call.state)
 
     answers = model.guards.filter(_ => rng.below(2) == 0)
     call = running.call("on_{events[rng.below(events.size)]}", call.state, answers)
+  }
+}
+
+// Here the model keeps all that was ever active at an exit, and not just what its row shows.
+test "after any series of events, the state's number is that of the row with what's remembered" (
+  seed: u32,
+) {
+  expected = model.random_model(seed, has_history: true)
+  text = expected.text()
+  output = generate(text, :code_and_table).text
+  (running, numbers) = (device.load(output, "S0"), read_table(output, text))
+  events = model.events.filter(event => text.contains("on {event}"))
+  var rng = random.new(seed), run = expected.start(), call = running.call("start", -1, [])
+  for _ in 0..300 {
+    expect call.actions == run.actions and numbers.get(expected.row(run)) == call.state
+
+    event = events[rng.below(events.size)]
+    answers = model.guards.filter(_ => rng.below(2) == 0)
+    call = running.call("on_{event}", call.state, answers)
+    run = expected.react(run, event, answers)
   }
 }
 

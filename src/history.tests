@@ -1,5 +1,6 @@
 import ./device
 import ./generate
+import ./rows
 
 // The table's row once the events have arrived, without its number or its lines. Merged rows are
 // joined by a bar.
@@ -9,8 +10,8 @@ fn row_after(text: Str, events: Str) -> Text {
   var state = running.call("start", -1, []).state
   for event in events.words() { state = running.call("on_{event}", state, []).state }
 
-  rows = code.lines().filter_map(line => line.trim_prefix("//").trim().strip_prefix("{state}  "))
-  rows.map(row => row.split_text(" (").map(part => part.cut(')').1 else part).join("")).join(" | ")
+  found = code.lines().filter_map(line => line.trim_prefix("//").trim().strip_prefix("{state}  "))
+  found.map(row => rows.without_lines(row)).join(" | ")
 }
 
 const nested = `

@@ -1,6 +1,7 @@
 import ./flatten
 import ./model
 import ./parse
+import ./rows
 
 fn numbers_of(states: Str) -> List<Size> {
   merge(flatten.flatten(parse.parse("chart c \{ {states} }")).machine).state_of
@@ -45,13 +46,13 @@ test "a difference that's far away keeps states apart, and a repeated pattern is
 }
 
 // Crosses out the pairs of combinations that the model can tell apart, until no more can be.
-fn alike_pairs(expected: model.Model) -> Set<(List<Text>, List<Text>)> {
-  var runs = Map<List<Text>, List<(List<Text>, List<Text>)>>()
-  for names, active in expected.reachable() {
+fn alike_pairs(expected: model.Model) -> Set<(Text, Text)> {
+  var runs = Map<Text, List<(List<Text>, Text)>>()
+  for names, before in expected.reachable() {
     for event in model.events {
       for answers in model.all_answers() {
-        run = expected.react(active, event, answers)
-        runs.get_or_insert(names, []).push((run.actions, expected.innermost(run.active)))
+        run = expected.react(before, event, answers)
+        runs.get_or_insert(names, []).push((run.actions, expected.row(run)))
       }
     }
   }
@@ -73,15 +74,11 @@ fn alike_pairs(expected: model.Model) -> Set<(List<Text>, List<Text>)> {
 }
 
 test "combinations are merged exactly when the model can't tell them apart" (seed: u32) {
-  expected = model.random_model(seed)
+  expected = model.random_model(seed, has_history: each(false, true))
   source = parse.parse(expected.text())
   flat = flatten.flatten(source)
   state_of = merge(flat.machine).state_of
-  names = flat.combinations.map(combination => {
-    innermost = combination.active.filter(state => source.states[state].kind is :simple)
-    innermost.map(state => source.states[state].name).sorted()
-  })
-
+  names = rows.of(source, flat.combinations)
   alike = alike_pairs(expected)
   for a, a_names in names {
     for b, b_names in names {

@@ -8,13 +8,23 @@ pub const guards: List<Text> = ["a", "b", "c", "d"]
 
 pub fn all_answers() -> List<Answers> { formula.all_answers(guards) }
 
-type Rule { from: Int, event: Text, condition: Formula?, to: Int?, actions: List<Text> }
+type Rule {
+  from: Int,
+  event: Text,
+  condition: Formula?,
+  to: Int?,
+  is_afresh: Bool,
+  actions: List<Text>,
+}
+
+type Recall = nothing | child | everything
 
 type Mode {
   parent: Int?,
   children: List<Int> = [],
   is_parallel: Bool = false,
   initial: Int = 0,  // A position in `children`.
+  history: Recall = :nothing,
   entry: List<Text>,
   exit: List<Text>,
   rules: List<Rule> = [],
@@ -24,8 +34,9 @@ type Mode {
 pub type Model { modes: List<Mode> }
 
 // In a loud chart everything has an action of its own, so any wrong order shows. A quiet one has
-// few, so that many of its states can be merged.
-type Author { rng: random.Rng, is_loud: Bool, modes: List<Mode> = [] }
+// few, so that many of its states can be merged. History multiplies the combinations, so a chart
+// that has it gets fewer states and regions.
+type Author { rng: random.Rng, is_loud: Bool, has_history: Bool, modes: List<Mode> = [] }
 
 fn Author.actions(edit self, name: Str) -> List<Text> {
   if @is_loud { [name] } else if @rng.below(20) == 0 { ["beep"] } else { [] }
@@ -37,11 +48,20 @@ fn Author.add_mode(edit self, parent: Int?, depth: Int) -> Int {
   exit = @actions("out{number}")
   @modes.push(Mode { parent, entry, exit })
   is_region = parent is some(outer) and @modes[outer].is_parallel
-  if depth > 0 and (number > 18 or @rng.below(6) < (if is_region { 1 } else { depth + 1 })) {
+  most = if @has_history { 13 } else { 18 }
+  if depth > 0
+      and (number > most
+        or @rng.below(6) < (if is_region or @has_history { 1 } else { depth + 1 })) {
     return number
   }
 
-  @modes[number].is_parallel = depth > 0 and @rng.below(5) < (if is_region { 1 } else { 4 })
+  is_parallel =
+    depth > 0 and @rng.below(5) < (if is_region { 1 } else if @has_history { 2 } else { 4 })
+  @modes[number].is_parallel = is_parallel
+  if @has_history and depth > 0 and @rng.below(3) > 0 {
+    @modes[number].history = if is_parallel or @rng.below(2) == 0 { :everything } else { :child }
+  }
+
   count = 2 + @rng.below(2)
   @modes[number].initial = @rng.below(count)
   for _ in 0..count {
@@ -64,11 +84,12 @@ fn Author.add_rule(edit self, from: Int) {
   size = [0, 0, 0, 1, 1, 1, 2, 2, 3, 4, 5][@rng.below(11)]
   condition = if size == 0 { none } else { some(formula.random_formula(edit @rng, guards, size)) }
   actions = @actions("do{from}_{@modes[from].rules.size}")
-  @modes[from].rules.push(Rule { from, event, condition, to, actions })
+  is_afresh = @has_history and to is not none and @rng.below(4) == 0
+  @modes[from].rules.push(Rule { from, event, condition, to, is_afresh, actions })
 }
 
-pub fn random_model(seed: Int) -> Model {
-  var author = Author { rng: random.new(seed), is_loud: seed % 2 == 0 }
+pub fn random_model(seed: Int, has_history: Bool) -> Model {
+  var author = Author { rng: random.new(seed), is_loud: seed % 2 == 0, has_history }
   _ = author.add_mode(none, 0)
   for from in 0..author.modes.size {
     fewest = if author.modes[from].children.is_empty() { 2 } else { 0 }
@@ -88,11 +109,18 @@ pub fn Model.text(self, number: Int = 0) -> Text {
     text += "initial S{mode.children[mode.initial]}\n"
   }
 
+  text += match mode.history {
+    :nothing => ""
+    :child => "history\n"
+    :everything => "history deep\n"
+  }
+
   for child in mode.children { text += @text(child) }
   for rule in mode.rules {
     text += "on {rule.event}"
     if rule.condition is some(condition) { text += " [{condition.text()}]" }
     if rule.to is some(to) { text += " -> S{to}" }
+    if rule.is_afresh { text += " afresh" }
     for action in rule.actions { text += " / {action}" }
     text += "\n"
   }
@@ -108,11 +136,48 @@ pub fn Model.active_children(self, number: Int) -> Int {
   if mode.is_parallel { mode.children.size } else { min(mode.children.size, 1) }
 }
 
-pub data Run { active: Set<Int> = Set(), actions: List<Text> = [] }
+pub data Run {
+  active: Set<Int> = Set(),
+  last_exit: Map<Int, Set<Int>> = Map(),  // All that was active when a mode was last exited.
+  actions: List<Text> = [],
+}
 
-// The names of the active states that have no children, sorted.
-pub fn Model.innermost(self, active: Set<Int>) -> List<Text> {
-  active.keys().filter(mode => @modes[mode].children.is_empty()).map(mode => "S{mode}").sorted()
+fn Model.path(self, number: Int, below: Int) -> Text {
+  parent = @modes[number].parent else panic("it's below something")
+  if parent == below { "S{number}" } else { "{@path(parent, below)}.S{number}" }
+}
+
+// The paths of the active states inside `outer` that have no children, in the chart's order.
+pub fn Model.innermost(self, active: Set<Int>, outer: Int = 0) -> Text {
+  inner = active.keys().filter(mode => @modes[mode].children.is_empty() and @is_within(mode, outer))
+  inner.sorted().map(mode => @path(mode, outer)).join(", ")
+}
+
+// What a mode's history would resume, if `then` was active at its last exit.
+fn Model.recalled(self, number: Int, then: Set<Int>) -> Text {
+  match @modes[number].history {
+    :nothing => ""
+    :child =>
+      @modes[number].children.filter(child => then.has(child)).map(child => "S{child}").join("")
+    :everything => @innermost(then, number)
+  }
+}
+
+// A run's row in the table, without the lines.
+pub fn Model.row(self, run: Run) -> Text {
+  var row = @innermost(run.active)
+  for number in run.last_exit.keys().sorted() {
+    if run.active.has(number) or @modes[number].history is :nothing { continue }
+
+    var first_entry = Run {}
+    @enter(edit first_entry, number, number)
+    recalled = @recalled(number, run.last_exit[number])
+    if recalled != @recalled(number, first_entry.active) {
+      row += "; {@path(number, 0)} remembers {recalled}"
+    }
+  }
+
+  row
 }
 
 fn Model.is_within(self, inner: Int, outer: Int) -> Bool {
@@ -123,14 +188,35 @@ fn Model.enter(self, edit run: Run, number: Int, target: Int) {
   mode = @modes[number]
   run.active.add(number)
   run.actions += mode.entry
+  is_on_the_way = mode.children.any(child => @is_within(target, child))
+  if not is_on_the_way and copy run.last_exit.get(number) is some(then) {
+    for child in mode.children.filter(child => then.has(child)) {
+      if mode.history is :child {
+        @enter(edit run, child, target)
+      } else {
+        @restore(edit run, child, then)
+      }
+    }
+
+    return
+  }
+
   for position, child in mode.children {
-    is_on_the_way = mode.children.any(each_child => @is_within(target, each_child))
     is_chosen = if is_on_the_way { @is_within(target, child) } else { position == mode.initial }
     if mode.is_parallel or is_chosen { @enter(edit run, child, target) }
   }
 }
 
+fn Model.restore(self, edit run: Run, number: Int, then: Set<Int>) {
+  run.active.add(number)
+  run.actions += @modes[number].entry
+  for child in @modes[number].children {
+    if then.has(child) { @restore(edit run, child, then) }
+  }
+}
+
 fn Model.exit(self, edit run: Run, number: Int) {
+  if @modes[number].history is not :nothing { run.last_exit[number] = run.active }
   for child in reverse @modes[number].children {
     if run.active.has(child) { @exit(edit run, child) }
   }
@@ -186,7 +272,8 @@ fn Model.exited_by(self, rule: Rule, active: Set<Int>) -> List<Int> {
   active.keys().filter(mode => @is_within(mode, @outermost_exited(rule.from, to, active)))
 }
 
-pub fn Model.react(self, active: Set<Int>, event: Str, answers: Answers) -> Run {
+pub fn Model.react(self, before: Run, event: Str, answers: Answers) -> Run {
+  active = before.active
   var taken = List<Rule>(), exited = List<Int>()
   for rule in @ask(0, active, event, answers) {
     exits = @exited_by(rule, active)
@@ -195,12 +282,18 @@ pub fn Model.react(self, active: Set<Int>, event: Str, answers: Answers) -> Run 
     taken.push(rule)
   }
 
-  var run = Run { active }
+  var run = Run { ..before, actions: [] }
   for rule in reverse taken {
     if rule.to is some(to) { @exit(edit run, @outermost_exited(rule.from, to, active)) }
   }
 
-  for rule in taken { run.actions += rule.actions }
+  for rule in taken {
+    run.actions += rule.actions
+    if rule.is_afresh and rule.to is some(to) {
+      run.last_exit.retain((mode, _) => not @is_within(mode, to))
+    }
+  }
+
   for rule in taken {
     if rule.to is some(to) { @enter(edit run, @outermost_entered(rule.from, to), to) }
   }
@@ -208,15 +301,16 @@ pub fn Model.react(self, active: Set<Int>, event: Str, answers: Answers) -> Run 
   run
 }
 
-// Every reachable set of active states, by its innermost states. The first is the start.
-pub fn Model.reachable(self) -> Map<List<Text>, Set<Int>> {
-  var found = Map<List<Text>, Set<Int>>(), pending: List<Set<Int>> = [@start().active]
-  while pending.pop() is some(active) {
-    if found.has(@innermost(active)) { continue }
+// Every reachable combination, by its row. The first is the start.
+pub fn Model.reachable(self) -> Map<Text, Run> {
+  var found = Map<Text, Run>(), pending: List<Run> = [@start()]
+  while pending.pop() is some(run) {
+    row = @row(run)
+    if found.has(row) { continue }
 
-    found[@innermost(active)] = active
+    found[row] = run
     for event in events {
-      for answers in all_answers() { pending.push(@react(active, event, answers).active) }
+      for answers in all_answers() { pending.push(@react(run, event, answers)) }
     }
   }
 

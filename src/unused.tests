@@ -27,14 +27,12 @@ test "what can never happen is reported, and nothing else" {
 
 // In a loud chart, the action doN_K shows that a transition of state N is taken.
 test "the warnings are on just the lines that the model never reaches" (seed: u32) {
-  expected = model.random_model(Int(seed) * 2)
+  expected = model.random_model(Int(seed) * 2, has_history: each(false, true))
   var reached = Set<Int>(), ran = Set<Text>()
-  for _, active in expected.reachable() {
-    reached.add_all(active)
+  for _, run in expected.reachable() {
+    reached.add_all(run.active)
     for event in model.events {
-      for answers in model.all_answers() {
-        ran.extend(expected.react(active, event, answers).actions)
-      }
+      for answers in model.all_answers() { ran.extend(expected.react(run, event, answers).actions) }
     }
   }
 
