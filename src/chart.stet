@@ -73,7 +73,8 @@ pub data Transition {
 
 pub type Chart {
   pub readonly states: List<State>,
-  pub readonly keepers: List<Size?>,  // For each state, the innermost one whose history covers it.
+  // For each state, the innermost one whose history covers it. It's empty if there's no history.
+  pub readonly keepers: List<Size?>,
   pub readonly transitions: List<Transition> = [],
   pub readonly events: List<Text>,
   pub readonly guards: List<Text>,
@@ -167,6 +168,8 @@ pub fn Chart.new(
 }
 
 fn keepers_of(states: [State]) -> List<Size?> {
+  if states.all(state => state.history is none) { return [] }
+
   // For each state, the innermost one with deep history that it's within.
   var deep_ones = List<Size?>(), keepers = List<Size?>()
   for at, state in states {
@@ -220,7 +223,8 @@ pub fn path_of(states: [State], state: Size, below: Size = root) -> Text {
     at = parent
   }
 
-  names.reversed().join(".")
+  names.reverse()
+  names.join(".")
 }
 
 // The child of `outer` that is `inner` or has it inside.

@@ -54,7 +54,8 @@ fn add_case(edit code: Text, source: Chart, states: [Size], statements: [Stateme
   var depth = 2
   for statement in statements {
     if statement is :end_if { depth -= 1 }
-    code += "  ".repeat(if statement is :label(_) { 1 } else { depth })
+    indent = if statement is :label(_) { 1 } else { depth }
+    for _ in 0..indent { code += "  " }
     code += match statement {
       :call(action) => "{name}_do_{source.actions[action]}();\n"
       :set_state(state) => "{name}_state = {state};\n"

@@ -44,6 +44,8 @@ pub spec fn resumable_of(source: Chart, from: Combination, routes: [Route]) -> [
 
 // What's remembered between a step's exits and its entries.
 pub fn resumable(source: Chart, from: Combination, routes: [Route]) -> List<Size> {
+  if source.keepers.is_empty() { return [] }
+
   var remembered = from.remembered + from.active.filter(state => is_noted(source, routes, state))
   remembered.retain(state => not routes.any(route => is_dropped(source, route, state)))
   remembered.sort()
@@ -76,6 +78,8 @@ pub data Memory { owner: Size, states: List<Size> }
 
 // The states that remember something, in the chart's order.
 pub fn memories(source: Chart, combination: Combination) -> List<Memory> {
+  if combination.remembered.is_empty() { return [] }
+
   var owners = Set<Size>()
   for state in combination.remembered {
     var inner = state

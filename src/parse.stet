@@ -93,7 +93,7 @@ fn Parser.skip_lines(edit self) {
   while @eat("\n") {}
 }
 
-fn Parser.read_name(edit self, what: Str) -> Text {
+fn Parser.read_name(edit self, what: Str) -> Str {
   start = @skip_blanks()
   name = @input.eat_while(name_bytes)
   if name.is_empty() or not name[0].is_letter() { fail @input.error_at(start, "expected {what}") }

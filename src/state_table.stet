@@ -17,8 +17,14 @@ pub fn rows(source: Chart, combinations: [Combination], state_of: [Size]) -> Lis
   var lines: List<Text> = ["{heading.pad_end(width)}  Active in the chart (line)"]
   order = List.filled_by(combinations.size, at => at).sorted_by(at => state_of[at])
   for at in order {
-    active = combinations[at].active.filter_map(state => names[state]).join(", ")
-    var line = "{"{state_of[at]}".pad_start(width)}  {active}"
+    var line = "{state_of[at]}".pad_start(width), separator: Str = "  "
+    for state in combinations[at].active {
+      some(name) = names[state] else continue
+      line += separator
+      line += name
+      separator = ", "
+    }
+
     for memory in history.memories(source, combinations[at]) { line += clause(source, memory) }
     lines.push(line)
   }

@@ -221,7 +221,11 @@ fn active_after(active: [Size], routes: [Route], entries: [Size]) -> List<Size> 
     is_rising(result)
   }
 
-  var next = active.filter(state => not is_left(state, routes)) + entries
+  var next = List<Size>()
+  next.reserve(active.size + entries.size)
+  next.extend(active)
+  next.retain(state => not is_left(state, routes))
+  next.extend(entries)
   next.sort()
   next
 }
