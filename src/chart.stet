@@ -81,6 +81,7 @@ pub type Chart {
   pub readonly actions: List<Text>,
 }
   claim is_tree(@states)
+  claim are_keepers(@states, @keepers)
   claim every transition in @transitions {
     transition.source.first < @states.size
       and transition.source == @states[transition.source.first].span
@@ -123,6 +124,29 @@ pub spec fn is_within(states: [State], inner: Int, outer: Int) -> Bool {
 // This is -1 for the chart itself.
 pub spec fn parent_of(states: [State], state: Int) -> Int {
   if 0 <= state < states.size and states[state].parent is some(parent) { parent } else { -1 }
+}
+
+// Plain history covers a state's children, and deep history all that's inside it.
+pub spec fn covers(states: [State], owner: Int, state: Int) -> Bool {
+  is_inside(states, state, owner)
+    and (states[owner].history is some(:deep)
+      or (states[owner].history is some(:shallow) and parent_of(states, state) == owner))
+}
+
+// This is -1 for a state that no history covers.
+pub spec fn keeper_of(keepers: [Size?], state: Int) -> Int {
+  if 0 <= state < keepers.size and keepers[state] is some(keeper) { keeper } else { -1 }
+}
+
+spec fn is_keeper(states: [State], state: Int, keeper: Int) -> Bool {
+  (keeper == -1 or covers(states, keeper, state))
+    and every owner in keeper + 1..state { not covers(states, owner, state) }
+}
+
+spec fn are_keepers(states: [State], keepers: [Size?]) -> Bool {
+  opaque
+
+  every state in 0..states.size { is_keeper(states, state, keeper_of(keepers, state)) }
 }
 
 // A check in linear time, from which all of `is_tree` follows.
@@ -168,17 +192,25 @@ pub fn Chart.new(
 }
 
 fn keepers_of(states: [State]) -> List<Size?> {
+  proved require is_tree(states)
+  claim are_keepers(states, result)
+
   if states.all(state => state.history is none) { return [] }
 
   // For each state, the innermost one with deep history that it's within.
   var deep_ones = List<Size?>(), keepers = List<Size?>()
   for at, state in states {
+    invariant deep_ones.size == at and keepers.size == at
+    invariant every done in 0..at { is_deep_one(states, done, keeper_of(deep_ones, done)) }
+    invariant every done in 0..at { is_keeper(states, done, keeper_of(keepers, done)) }
+
     var deep: Size? = none, keeper: Size? = none
     if state.parent is some(parent) {
       deep = deep_ones[parent]
       keeper = if states[parent].history is none { deep } else { parent }
     }
 
+    proof parent_gives_keeper(states, at, keeper_of(deep_ones, parent_of(states, at)))
     deep_ones.push(if state.history is :deep { at } else { deep })
     keepers.push(keeper)
   }

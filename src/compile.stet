@@ -27,7 +27,7 @@ pub fn compile(source: Chart) -> Compiled {
   claim every row, combination in rows {
     every event in 0..source.events.size {
       every statements: List<Statement> {
-        if step.is_legal(source.states, combination.active)
+        if step.is_valid(source, combination)
             and layout.is_laid_out(result.merged.machine, numbers[row], event, statements) {
           every answers: Answers {
             follows_chart(source, rows, numbers, row, event, statements, answers)
@@ -55,7 +55,7 @@ spec fn follows_chart(
   answers: Answers,
 ) -> Bool {
   0 <= row < rows.size == numbers.size and any next in 0..rows.size {
-    step.is_legal(source.states, rows[next].active) and any actions: List<Size> {
+    step.is_valid(source, rows[next]) and any actions: List<Size> {
       flatten.is_reaction(source, rows[row], event, answers, actions, rows[next])
         and running.does(statements, numbers[row], answers, actions, numbers[next])
     }

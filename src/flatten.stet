@@ -63,7 +63,7 @@ pub spec fn reacts_rightly(
     result_at(nodes, top, answers) is some(outcome)
       and outcome.sequence < sequences.size
       and outcome.next < combinations.size
-      and step.is_legal(source.states, combinations[outcome.next].active)
+      and step.is_valid(source, combinations[outcome.next])
       and is_reaction(
         source,
         combinations[state],
@@ -87,7 +87,7 @@ pub fn flatten(source: Chart) -> Flattened {
   claim flat.reactions.size == result.combinations.size
   claim every state, row in flat.reactions {
     row.size == source.events.size and every event, top in row {
-      if step.is_legal(source.states, result.combinations[state].active) {
+      if step.is_valid(source, result.combinations[state]) {
         reacts_rightly(
           source, result.combinations, flat.sequences, flat.diagrams.nodes, state, event, top,
         )

@@ -7,7 +7,9 @@
 //
 // Only alternatives to an initial state are listed. So remembering what a first entry would give is
 // the same as remembering nothing, and each combination can be written in just one way.
-import ./chart { Chart, Route, State, is_inside, is_rising, is_within, parent_of }
+part proofs/history
+
+import ./chart { Chart, Route, State, is_inside, is_rising, is_within, keeper_of, parent_of }
 import ./step { Combination }
 
 // A child of a compound state, other than the initial one.
@@ -16,38 +18,64 @@ pub spec fn is_alternative(states: [State], state: Int) -> Bool {
   0 <= parent < states.size and states[parent].kind is :compound(initial) and state != initial
 }
 
-// This is -1 for a state that no history covers.
-pub spec fn keeper_of(source: Chart, state: Int) -> Int {
-  if 0 <= state < source.keepers.size and source.keepers[state] is some(keeper) {
-    keeper
-  } else {
-    -1
+// Only alternatives whose keepers are inactive are remembered.
+pub spec fn is_tidy(source: Chart, active: [Int], remembered: [Int]) -> Bool {
+  is_rising(remembered) and every state in remembered {
+    is_alternative(source.states, state)
+      and keeper_of(source.keepers, state) >= 0
+      and not active.has(keeper_of(source.keepers, state))
   }
 }
 
 // Whether a state is remembered after a step's exits, and may be resumed by its entries.
 pub spec fn is_resumable(source: Chart, from: Combination, routes: [Route], state: Int) -> Bool {
-  keeper = keeper_of(source, state)
-  (from.remembered.has(state)
+  keeper = keeper_of(source.keepers, state)
+  0 <= state < source.states.size
+    and (from.remembered.has(state)
       or (from.active.has(state)
         and is_alternative(source.states, state)
         and step.is_left_by(routes, keeper)))
-    and not any route in routes {
-      is_inside(source.states, route.target, keeper)
-        or (route.is_afresh and is_within(source.states, keeper, route.target))
-    }
+    and not any route in routes { drops(source.states, route, keeper) }
+}
+
+// A state's history isn't used if the target lies inside it, or if it's told to forget.
+spec fn drops(states: [State], route: Route, keeper: Int) -> Bool {
+  is_inside(states, route.target, keeper)
+    or (route.is_afresh and is_within(states, keeper, route.target))
 }
 
 pub spec fn resumable_of(source: Chart, from: Combination, routes: [Route]) -> [Int] {
+  opaque
+
   range_list(0, source.states.size).filter(state => is_resumable(source, from, routes, state))
+}
+
+// A state that's active again needs no memory, since its next exit would replace it.
+pub spec fn remembered_of(source: Chart, resumable: [Int], active: [Int]) -> [Int] {
+  resumable.filter(state => not active.has(keeper_of(source.keepers, state)))
 }
 
 // What's remembered between a step's exits and its entries.
 pub fn resumable(source: Chart, from: Combination, routes: [Route]) -> List<Size> {
+  claim if step.is_valid(source, from) { is_rising(result) }
+  claim if step.is_valid(source, from) {
+    every state: Size {
+      result.has(state) == is_resumable(source, from, routes, state)
+    }
+  }
+
   if source.keepers.is_empty() { return [] }
 
-  var remembered = from.remembered + from.active.filter(state => is_noted(source, routes, state))
+  noted = from.active.filter(state => is_noted(source, routes, state))
+  prove if step.is_valid(source, from) { step.has_no_repeats(from.remembered + noted) } by {
+    remembered_are_inactive(source, from)
+    prove is_rising(noted) and is_rising(from.remembered)
+    prove every state in noted { not from.remembered.has(state) }
+  }
+
+  var remembered = from.remembered + noted
   remembered.retain(state => not routes.any(route => is_dropped(source, route, state)))
+  prove if step.is_valid(source, from) { step.has_no_repeats(remembered) }
   remembered.sort()
   remembered
 }
@@ -61,16 +89,18 @@ fn is_noted(source: Chart, routes: [Route], state: Size) -> Bool {
     and state != initial
 }
 
-// A state's history isn't used if the target lies inside it, or if it's told to forget.
 fn is_dropped(source: Chart, route: Route, state: Size) -> Bool {
   keeper = source.keepers[state] else panic("a remembered state has a keeper")
   (keeper != route.target and source.states[keeper].span.has(route.target))
     or (route.is_afresh and source.states[route.target].span.has(keeper))
 }
 
-// A state that's active again needs no memory, since its next exit would replace it.
-pub fn still_remembered(source: Chart, resumable: [Size], entries: [Size]) -> List<Size> {
-  resumable.filter(state => source.keepers[state] is some(keeper) and not entries.has(keeper))
+pub fn still_remembered(source: Chart, resumable: [Size], active: [Size]) -> List<Size> {
+  claim if every state in resumable { keeper_of(source.keepers, state) >= 0 } {
+    result == remembered_of(source, resumable, active)
+  }
+
+  resumable.filter(state => source.keepers[state] is some(keeper) and not active.has(keeper))
 }
 
 // What one inactive state remembers: its child, or for deep history the innermost states.

@@ -33,6 +33,12 @@ pub spec fn is_legal(states: [State], active: [Int]) -> Bool {
     })
 }
 
+// Its active states are legal, and it remembers nothing that it shouldn't.
+pub spec fn is_valid(source: Chart, combination: Combination) -> Bool {
+  is_legal(source.states, combination.active)
+    and history.is_tidy(source, combination.active, combination.remembered)
+}
+
 spec fn has_its_children(states: [State], active: [Int], state: Int) -> Bool {
   0 <= state < states.size and match states[state].kind {
     :simple => true
@@ -47,7 +53,7 @@ spec fn is_parallel(states: [State], state: Int) -> Bool {
 
 // The transitions belong to active states, and no two of them clash.
 pub spec fn can_take(source: Chart, from: Combination, taken: [Size]) -> Bool {
-  is_legal(source.states, from.active)
+  is_valid(source, from)
     and (every number in taken {
       number < source.transitions.size and from.active.has(source.transitions[number].source.first)
     })
@@ -72,8 +78,7 @@ pub spec fn leads_to(source: Chart, from: Combination, taken: [Size], next: Comb
   resumable = history.resumable_of(source, from, routes)
   next.active == range_list(0, source.states.size)
       .filter(state => is_next(source.states, resumable, from.active, routes, state))
-    and next.remembered
-      == resumable.filter(state => not next.active.has(history.keeper_of(source, state)))
+    and next.remembered == history.remembered_of(source, resumable, next.active)
 }
 
 spec fn routes_in(source: Chart, taken: [Size]) -> [Route] {
@@ -137,7 +142,7 @@ pub fn step(source: Chart, from: Combination, taken: [Size]) -> Step {
   claim if is_possible { leads_to(source, from, taken, result.next) }
 
   // It ends in a legal combination, in which every transition's target is active.
-  claim if is_possible { is_legal(source.states, result.next.active) }
+  claim if is_possible { is_valid(source, result.next) }
   claim if is_possible {
     every number in taken {
       if source.transitions[number].route is some(route) { result.next.active.has(route.target) }
@@ -159,6 +164,7 @@ pub fn step(source: Chart, from: Combination, taken: [Size]) -> Step {
   exits = exit_order(source.states, active, routes)
   resumable = history.resumable(source, from, routes)
   proof if is_possible {
+    history.is_all_resumable(source, from, routes, resumable)
     routes_fit(source, from, taken)
     entries_are_new(source.states, resumable, active, routes)
   }
@@ -199,7 +205,12 @@ pub fn step(source: Chart, from: Combination, taken: [Size]) -> Step {
     }
   }
 
-  remembered = history.still_remembered(source, resumable, entries)
+  remembered = history.still_remembered(source, resumable, next)
+  proof if is_possible {
+    history.resumable_is_listed(source, from, routes)
+    history.stays_tidy(source, from, routes, next)
+  }
+
   Step { actions, next: Combination { active: next, remembered } }
 }
 

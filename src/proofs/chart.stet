@@ -108,3 +108,39 @@ pub proof fn only_simple_is_childless(states: [State], state: Size) {
 
   prove is_filled_by_children(states, state)
 }
+
+// `deep` is the innermost state with deep history that `state` is within, or else -1.
+spec fn is_deep_one(states: [State], state: Int, deep: Int) -> Bool {
+  (deep == -1 or (is_within(states, state, deep) and states[deep].history is some(:deep)))
+    and every outer in deep + 1..state + 1 {
+      not (is_within(states, state, outer) and states[outer].history is some(:deep))
+    }
+}
+
+proof fn parent_gives_keeper(states: [State], state: Size, deep: Int) {
+  spec parent = parent_of(states, state)
+
+  require is_tree(states) and state < states.size
+  require if state == root { deep == -1 } else { is_deep_one(states, parent, deep) }
+
+  claim is_deep_one(states, state, if states[state].history is some(:deep) { state } else { deep })
+  claim is_keeper(
+    states,
+    state,
+    if state == root or states[parent].history is none { deep } else { parent },
+  )
+}
+
+// A state's keeper has it inside, and is within every other state that covers it.
+pub proof fn keeper_is_innermost(source: Chart, state: Int) {
+  spec keeper = keeper_of(source.keepers, state)
+
+  require 0 <= state < source.states.size
+
+  claim keeper == -1 or covers(source.states, keeper, state)
+  claim every owner in 0..source.states.size {
+    if covers(source.states, owner, state) { is_within(source.states, keeper, owner) }
+  }
+
+  unfold are_keepers(source.states, source.keepers)
+}

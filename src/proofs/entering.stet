@@ -125,7 +125,7 @@ proof fn one_child_is_entered(states: [State], resumable: [Int], route: Route, a
   claim is_parallel(states, parent_of(states, a))
 }
 
-proof fn lists_in_order(list: [Int], end: Int, is_wanted: fn(Int) -> Bool) {
+pub proof fn lists_in_order(list: [Int], end: Int, is_wanted: fn(Int) -> Bool) {
   require is_rising(list) and end >= 0
   require every number in list { 0 <= number < end and is_wanted(number) }
   require every number in 0..end {

@@ -62,7 +62,7 @@ spec fn has_grown(after: Search, before: Search) -> Bool {
 
 spec fn is_right(source: Chart, search: Search, state: Int, event: Int, top: Size) -> Bool {
   0 <= state < search.combinations.items.size
-    and if step.is_legal(source.states, search.combinations.items[state].active) {
+    and if step.is_valid(source, search.combinations.items[state]) {
       reacts_rightly(
         source, search.combinations.items, search.sequences.items, search.diagrams.nodes, state,
         event, top,
@@ -87,7 +87,7 @@ spec fn is_outcome(
       and made.next < search.combinations.items.size
       and search.sequences.items[made.sequence] == step.actions_of(source, from, taken)
       and step.leads_to(source, from, taken, search.combinations.items[made.next])
-      and step.is_legal(source.states, search.combinations.items[made.next].active)
+      and step.is_valid(source, search.combinations.items[made.next])
   }
 }
 
@@ -139,7 +139,7 @@ proof fn nothing_happens(source: Chart, search: Search, state: Size, event: Int,
   claim is_right(source, search, state, event, ignored)
 
   from = search.combinations.items[state]
-  if step.is_legal(source.states, from.active) {
+  if step.is_valid(source, from) {
     step.empty_step(source, from)
     prove every answers: Answers {
       is_reaction(source, from, event, answers, search.sequences.items[machine.no_actions], from)
@@ -173,12 +173,12 @@ proof fn decision_is_followed(
 
   (combinations, sequences) = (search.combinations.items, search.sequences.items)
   from = combinations[state]
-  if step.is_legal(source.states, from.active) {
+  if step.is_valid(source, from) {
     prove every answers: Answers {
       result_at(search.diagrams.nodes, top, answers) is some(outcome)
         and outcome.sequence < sequences.size
         and outcome.next < combinations.size
-        and step.is_legal(source.states, combinations[outcome.next].active)
+        and step.is_valid(source, combinations[outcome.next])
         and is_reaction(
           source,
           from,

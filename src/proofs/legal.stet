@@ -185,12 +185,13 @@ proof fn start_is_legal(states: [State], route: Route, entered: [Int]) {
 }
 
 pub proof fn empty_step(source: Chart, from: Combination) {
-  require is_legal(source.states, from.active)
+  require is_valid(source, from)
   claim actions_of(source, from, []).size == 0 and leads_to(source, from, [], from)
 
   prove routes_in(source, []).size == 0
 
   resumable = history.resumable_of(source, from, routes_in(source, []))
+  history.is_all_resumable(source, from, routes_in(source, []), from.remembered)
   lists_in_order(
     from.active,
     source.states.size,

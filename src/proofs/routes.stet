@@ -41,7 +41,7 @@ spec fn all_fit(states: [State], active: [Int], routes: [Route]) -> Bool {
     })
 }
 
-proof fn outer_is_active(states: [State], active: [Int], inner: Int, outer: Int) {
+pub proof fn outer_is_active(states: [State], active: [Int], inner: Int, outer: Int) {
   require is_tree(states)
     and is_legal(states, active)
     and active.has(inner)
