@@ -37,6 +37,37 @@ pub spec fn is_reaction(
   }
 }
 
+// So the claims in resuming.stet cover any series of reactions.
+pub proof fn reaction_is_step(
+  source: Chart,
+  from: Combination,
+  event: Int,
+  answers: Answers,
+  actions: [Size],
+  next: Combination,
+) {
+  require step.is_valid(source, from) and step.is_valid(source, next)
+  require is_reaction(source, from, event, answers, actions, next)
+  claim any taken: List<Size> {
+    step.is_step(source, from, taken, next) and actions == step.actions_of(source, from, taken)
+  }
+
+  unfold is_reaction(source, from, event, answers, actions, next)
+  prove every taken: List<Size> {
+    if priority.is_right_choice(
+      source.transitions,
+      candidates_of(source, from.active, event),
+      answers,
+      taken,
+    ) and step.leads_to(source, from, taken, next) {
+      step.is_step(source, from, taken, next)
+    }
+  } by {
+    prove step.can_take(source, from, taken)
+    unfold step.is_step(source, from, taken, next)
+  }
+}
+
 spec fn candidates_of(source: Chart, active: [Size], event: Int) -> [Int] {
   range_list(0, source.transitions.size)
     .filter(number => is_candidate(source, active, event, number))

@@ -39,7 +39,7 @@ pub spec fn is_resumable(source: Chart, from: Combination, routes: [Route], stat
 }
 
 // A state's history isn't used if the target lies inside it, or if it's told to forget.
-spec fn drops(states: [State], route: Route, keeper: Int) -> Bool {
+pub spec fn drops(states: [State], route: Route, keeper: Int) -> Bool {
   is_inside(states, route.target, keeper)
     or (route.is_afresh and is_within(states, keeper, route.target))
 }

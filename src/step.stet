@@ -1,9 +1,10 @@
 // What taking some transitions does to a combination of states: which states exit and enter, and
 // in what order the actions run.
-part proofs/entering, proofs/routes, proofs/legal
+part resuming, proofs/entering, proofs/routes, proofs/legal, proofs/resuming
 
 import ./chart {
-  Chart, Route, State, Substate, is_inside, is_rising, is_tree, is_within, parent_of,
+  Chart, Route, State, Substate, covers, is_inside, is_rising, is_tree, is_within, keeper_of,
+  parent_of,
 }
 import ./history
 import ./priority
