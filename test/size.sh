@@ -32,6 +32,28 @@ awk 'BEGIN {
 }' > chart
 expect_table 200000 100000
 
+# Deep history over fifteen regions, each mix of which is either active or remembered.
+awk 'BEGIN {
+  print "chart c { parallel P { history deep; on power -> Off"
+  for (n = 0; n < 15; n++)
+    print "state R" n " { state A { on e" n " -> B }; state B { entry b" n "; on e" n " -> A } }"
+  print "}; state Off { on power -> P } }"
+}' > chart
+expect_table 65536 65536
+
+# Six modes that each remember one of four settings, though only the first mode's can be seen.
+awk 'BEGIN {
+  print "chart c {"
+  for (n = 0; n < 6; n++) {
+    print "state M" n " { history; on mode -> M" (n + 1) % 6
+    for (k = 0; k < 4; k++)
+      print "state S" k " { on knob -> S" (k + 1) % 4 (n ? "" : " / p" k) " }"
+    print "}"
+  }
+  print "}"
+}' > chart
+expect_table 24576 24
+
 # Deep nesting.
 awk 'BEGIN {
   print "chart c {"
