@@ -58,6 +58,38 @@ warning. A transition on the chart itself applies in every state. If it has a ta
 active state, runs its actions, and enters the states down to its target. If the target lies in the
 top-level state that was active, that state too is exited and entered again.
 
+## History
+
+    chart washer {
+      state Select { on start -> Run afresh }    # A new wash starts at Fill.
+      state Run {
+        history
+        on pause -> Paused
+        state Fill { entry open_valve; on tick [full] -> Wash }
+        state Wash { entry drum_on }
+      }
+      state Paused { on start -> Run; on cancel -> Select }    # This resumes Fill or Wash.
+    }
+
+A state's history acts whenever it's entered with no target inside it: as the target itself, as an
+initial state, as a region or as a resumed child.
+- With `history`, it enters the child that was active when it was last exited. That child is then
+  entered as usual, by its own history or its initial state.
+- With `history deep`, it enters all the states that were active inside it when it was last exited,
+  in every region. Transitions that stay inside it are unaffected.
+
+With nothing remembered, as at the start, a state enters its initial one. Resumed states run their
+entry actions, in the usual order. A state that's exited and entered by one transition resumes what
+that exit left. If the target lies inside a state, that state's history isn't used at all, even for
+its other regions. Every other state that's entered still uses its own.
+
+`afresh` may follow a target, as in `on start [shut] -> Run afresh / beep`. After the exits and before
+the entries, the target and every state inside it forget what they remember, whether they're entered
+or not. No other state forgets.
+
+A state may have one such item, if it has states inside it, and a parallel state's has to be
+`history deep`. The chart itself can't have one. `history`, `deep` and `afresh` can still be names.
+
 ## The output
 
     // State  Active in the chart (line)
@@ -77,6 +109,15 @@ top-level state that was active, that state too is exited and entered again.
 A merged state has several rows. An event's function is one `switch`, whose cases hold only calls,
 `if`, an assignment to the state, `return`, and a forward `goto` where branches share their code.
 
+A combination is the active states together with what the inactive ones remember, and the one state
+number holds it all. A row has a clause for each inactive state that remembers something:
+
+    Off (2); On.Run remembers Wash (8); On.Panel remembers Fan.Fast (12), Lamp.Dark (15)
+
+A clause names the remembered child, or for deep history the innermost remembered states, by their
+paths below that state. Remembering just what a first entry would give is the same as remembering
+nothing, and has no clause. Rows that behave identically share a number, whatever they remember.
+
 You define `bool lamp_if_GUARD(void)` and `void lamp_do_ACTION(void)`. Call `lamp_start()` once, and
 then `lamp_on_EVENT()` for each event.
 - A guard is asked at most once for an event, and before any action runs. Guards are asked in the
@@ -87,6 +128,12 @@ then `lamp_on_EVENT()` for each event.
 A small chart can give a great deal of code, with no warning:
 - **Regions multiply the states.** Sixteen independent two-state regions make 65,536 states, which
   takes about 2 s and 600 MB, and each further region doubles that.
+- **History multiplies them too.** While a state is inactive, every combination is repeated for each
+  thing that it may remember: each child, or for deep history each combination inside it. Six modes
+  that each remember one of four settings make 24,576 rows and 6 MB of C, where they'd make 24 rows
+  without history. Eight make 524,288 rows and 140 MB. Merging takes what can't matter out of the
+  code, but not out of the table. `afresh` only forgets on the way in, so it doesn't save the rows in
+  which its target is inactive.
 - **Regions that guard the same event multiply its code,** since every mix of their actions is
   written out. Ten two-state regions, each with a guard of its own on `tick`, give 230 MB of C.
 - **Guards that belong together should first appear together.** If `[on1 or on2 or ...]` comes before
@@ -109,10 +156,16 @@ don't show that the tool finishes, or that it never stops with an internal error
   states that the rules above name, once each, and never the chart itself. Exits run from the inside
   out, then the transitions' actions, and then entries from the outside in. Every target ends up
   active, and no state is entered while it's still active.
-- **Legal combinations** (src/step.stet). At the start and after every event, each active state's
-  parent is active. An active parallel state has all its regions active, and any other active parent
-  just one child.
-- **The search** (src/flatten.stet). Every reachable combination is found, and none is listed twice.
+- **History** (src/resuming.stet). A state with history that's entered with no target inside it
+  resumes just what was active at its last exit, whatever events came between, unless it was told to
+  forget. A state enters its initial child if no history covers its children, or if each one that
+  does has the target inside it or is told to forget in that step. Nothing is remembered at the
+  start, or inside a target after `afresh`.
+- **Legal combinations** (src/step.stet). At the start and after every event, whatever is resumed,
+  each active state's parent is active. An active parallel state has all its regions active, and any
+  other active parent just one child.
+- **The search** (src/flatten.stet). Every reachable combination is found, with what it remembers, and
+  none is listed twice.
 - **The statements** (src/layout.stet). With their `if`s and `goto`s, they do what the merged machine
   says. They ask a guard at most once and before any action, and set the state last. A state only
   goes without a case if it has nothing to do. src/running.stet says what each statement means.
@@ -130,14 +183,15 @@ don't show that the tool finishes, or that it never stops with an internal error
 - Reading the chart, finding its targets, and noticing its mistakes and their lines.
 - That a good chart passes both checks, and that all the states that can be merged are.
 - That the table has no row for a combination that can't be reached, and the warnings.
+- Wording what's remembered as clauses, and that no two rows read the same.
 - Printing the table and the C: the names, the labels, the `switch`, the start function and the
   state's type. So too that a C compiler reads the statements as src/running.stet does.
 - That guards are asked in the order in which they first appear, and that the `if`s are never nested
   deeper than C99 allows.
 - The exit codes, and that `--out` is replaced whole or not at all, and is never the chart.
 
-On random charts, the generated text is run from every row of its table, for every event and all
-answers of the guards, and is compared with a separate interpreter of the rules above. In case those
-two share a mistake, another test only checks that entries and exits pair up and agree with the
-table. Scripts have a C compiler compare the generated jumps with its own reading of random
-conditions over twelve guards, and run charts of up to 200,000 states.
+On random charts, with history and without, the generated text is run from every row of its table,
+for every event and all answers of the guards, and is compared with a separate interpreter of the
+rules above. In case those two share a mistake, another test only checks that entries and exits pair
+up and agree with the table. Scripts have a C compiler compare the generated jumps with its own
+reading of random conditions over twelve guards, and run charts of up to 200,000 states.
