@@ -210,7 +210,6 @@ fn keepers_of(states: [State]) -> List<Size?> {
       keeper = if states[parent].history is none { deep } else { parent }
     }
 
-    proof parent_gives_keeper(states, at, keeper_of(deep_ones, parent_of(states, at)))
     deep_ones.push(if state.history is :deep { at } else { deep })
     keepers.push(keeper)
   }

@@ -52,7 +52,6 @@ pub proof fn reaction_is_step(
     step.is_step(source, from, taken, next) and actions == step.actions_of(source, from, taken)
   }
 
-  unfold is_reaction(source, from, event, answers, actions, next)
   prove every taken: List<Size> {
     if priority.is_right_choice(
       source.transitions,
@@ -64,7 +63,6 @@ pub proof fn reaction_is_step(
     }
   } by {
     prove step.can_take(source, from, taken)
-    unfold step.is_step(source, from, taken, next)
   }
 }
 

@@ -51,7 +51,6 @@ pub proof fn resumes_last_exit(
 
   then = rows[exit].active
   is_recalled_at(source, rows, steps, owner, exit, entry)
-  step_is_sound(source, rows[exit], steps[exit], rows[exit + 1])
   step_resumes(source, rows[entry], steps[entry], rows[entry + 1], owner, then)
 }
 
@@ -107,7 +106,6 @@ pub proof fn afresh_forgets(source: Chart, from: Combination, taken: [Size], nex
 
   routes = routes_in(source, taken)
   step_is_sound(source, from, taken, next)
-  history.resumable_is_listed(source, from, routes)
   prove every route in routes {
     every state in next.remembered {
       not (route.is_afresh and is_inside(source.states, state, route.target))

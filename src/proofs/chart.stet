@@ -117,20 +117,6 @@ spec fn is_deep_one(states: [State], state: Int, deep: Int) -> Bool {
     }
 }
 
-proof fn parent_gives_keeper(states: [State], state: Size, deep: Int) {
-  spec parent = parent_of(states, state)
-
-  require is_tree(states) and state < states.size
-  require if state == root { deep == -1 } else { is_deep_one(states, parent, deep) }
-
-  claim is_deep_one(states, state, if states[state].history is some(:deep) { state } else { deep })
-  claim is_keeper(
-    states,
-    state,
-    if state == root or states[parent].history is none { deep } else { parent },
-  )
-}
-
 // A state's keeper has it inside, and is within every other state that covers it.
 pub proof fn keeper_is_innermost(source: Chart, state: Int) {
   spec keeper = keeper_of(source.keepers, state)
@@ -141,6 +127,4 @@ pub proof fn keeper_is_innermost(source: Chart, state: Int) {
   claim every owner in 0..source.states.size {
     if covers(source.states, owner, state) { is_within(source.states, keeper, owner) }
   }
-
-  unfold are_keepers(source.states, source.keepers)
 }

@@ -7,6 +7,8 @@ proof fn remembered_are_inactive(source: Chart, from: Combination) {
 
   prove every state in from.active { not from.remembered.has(state) } by {
     keeper = keeper_of(source.keepers, state)
+
+    // An active state lies inside its keeper, so that's active too.
     chart.keeper_is_innermost(source, state)
     if keeper >= 0 {
       step.outer_is_active(source.states, from.active, state, keeper)
@@ -45,7 +47,6 @@ pub proof fn is_all_resumable(source: Chart, from: Combination, routes: [Route],
 
   claim list == resumable_of(source, from, routes)
 
-  unfold resumable_of(source, from, routes)
   step.lists_in_order(list, source.states.size, state => is_resumable(source, from, routes, state))
 }
 

@@ -35,10 +35,7 @@ proof fn step_is_sound(source: Chart, from: Combination, taken: [Size], next: Co
       == is_next(source.states, resumable, from.active, routes_in(source, taken), state)
   }
 
-  unfold is_step(source, from, taken, next)
   routes_fit(source, from, taken)
-  all = range_list(0, source.states.size)
-  prove every state in 0..source.states.size { all[state] == state }
 }
 
 proof fn target_is_next(
@@ -54,7 +51,6 @@ proof fn target_is_next(
   step_is_sound(source, from, taken, next)
   if routes_in(source, taken).first_where(route => is_inside(source.states, route.target, owner))
       is some(route) {
-    prove fits(source.states, from.active, route)
     target_is_entered(source.states, resumable_by(source, from, taken), route, route.target)
     outer_is_active(source.states, next.active, route.target, owner)
   }
@@ -69,11 +65,6 @@ proof fn inner_is_left(states: [State], active: [Int], route: Route, inner: Int,
   if inner > outer {
     inner_is_left(states, active, route, parent_of(states, inner), outer)
   }
-}
-
-proof fn keeper_is_spared(source: Chart, taken: [Size], owner: Int, keeper: Int) {
-  require is_spared(source, taken, owner) and is_within(source.states, keeper, owner)
-  claim every route in routes_in(source, taken) { not history.drops(source.states, route, keeper) }
 }
 
 proof fn exit_is_noted(
@@ -98,7 +89,6 @@ proof fn exit_is_noted(
     } by {
       keeper = keeper_of(source.keepers, state)
       chart.keeper_is_innermost(source, state)
-      keeper_is_spared(source, taken, owner, keeper)
       inner_is_left(source.states, from.active, route, keeper, owner)
       outer_is_active(source.states, from.active, parent_of(source.states, state), keeper)
     }
@@ -117,14 +107,11 @@ proof fn exits_keep_memory(
   claim recalls(source, resumable_by(source, from, taken), owner, then)
 
   routes = routes_in(source, taken)
-  history.resumable_is_listed(source, from, routes)
   prove every state in 0..source.states.size {
     if covers(source.states, owner, state) {
       history.is_resumable(source, from, routes, state) == from.remembered.has(state)
     }
   } by {
-    chart.keeper_is_innermost(source, state)
-    keeper_is_spared(source, taken, owner, keeper_of(source.keepers, state))
     if from.active.has(state) { outer_is_active(source.states, from.active, state, owner) }
   }
 }
@@ -144,6 +131,8 @@ proof fn entries_keep_memory(
     if covers(source.states, owner, state) { not active.has(keeper_of(source.keepers, state)) }
   } by {
     keeper = keeper_of(source.keepers, state)
+
+    // The keeper is within the owner, so it's inactive too.
     chart.keeper_is_innermost(source, state)
     if active.has(keeper) { outer_is_active(source.states, active, keeper, owner) }
   }
@@ -169,13 +158,11 @@ proof fn is_recalled_at(
     exit_is_noted(source, rows[exit], steps[exit], rows[exit + 1], owner)
   } else {
     (from, taken, then) = (rows[now - 1], steps[now - 1], rows[exit].active)
-    prove is_step(source, from, taken, rows[now])
     if has_target_inside(source, taken, owner) {
       target_is_next(source, from, taken, rows[now], owner)
     }
 
     is_recalled_at(source, rows, steps, owner, exit, now - 1)
-    step_is_sound(source, from, taken, rows[now])
     entries_keep_memory(source, resumable_by(source, from, taken), rows[now].active, owner, then)
     exits_keep_memory(source, rows[now], steps[now], owner, then)
   }
@@ -203,15 +190,9 @@ proof fn recalled_is_entered(
   }
 
   chart.only_simple_is_childless(source.states, parent)
-  prove not is_inside(source.states, route.target, parent)
   if resumable.first_where(other => parent_of(source.states, other) == parent) is some(other) {
     prove is_choice(source.states, owner, then, other)
-    prove other == state
-  } else {
-    prove not is_choice(source.states, owner, then, state)
   }
-
-  prove is_chosen(source.states, resumable, route.target, state)
 }
 
 // A legal combination has no room for more than another one has.
@@ -229,9 +210,6 @@ proof fn nothing_else_is_active(states: [State], then: [Int], now: [Int], owner:
   if parent != owner { nothing_else_is_active(states, then, now, owner, parent) }
   chart.only_simple_is_childless(states, parent)
   prove has_its_children(states, then, parent)
-  if then.first_where(child => parent_of(states, child) == parent) is some(child) {
-    prove covers(states, owner, child)
-  }
 }
 
 proof fn step_resumes(
