@@ -1,14 +1,17 @@
 # Notes
 
 ## Open questions about the spec
-None.
+- May a tag cost state numbers? The ticket for tags doesn't mention merging, but one number can't
+  answer both true and false. So combinations whose tags differ are taken not to "behave
+  identically", and stay apart, even if their guards, actions and destinations are equivalent.
 
 ## Rules that must always hold
 1. An inner state's enabled transition always takes priority over its parent's.
 2. Exits run from the inside out, and entries from the outside in. Every step ends in a legal
    combination, whatever it resumes.
 3. States are merged only when their guards, actions and destinations are equivalent for every
-   event, and states that are equivalent are always merged.
+   event, and the same tags are true in them. States that are equivalent in that way are always
+   merged.
 4. The generated functions run just the actions that the chart asks for, in its order, whatever
    events arrive and whatever the guards answer.
 5. The table lists every reachable combination once, with what its inactive states remember, under
@@ -17,6 +20,9 @@ None.
 7. No event runs the chart's own entry or exit actions, in any state, whatever the guards answer.
 8. A state with history that's entered with no target inside it resumes just what was active at its
    last exit, whatever events came between, unless it was told to forget.
+9. After the start and after every event, a tag's function is true just when some active state has
+   that tag. During an event, it answers as it did before that event.
+10. Adding a tag never changes which actions run, or their order.
 
 ## Other rules
 - Guards are asked in the order in which they first appear, even where another order would give far
@@ -39,6 +45,8 @@ None.
 - Sibling states need different names. `entry` and `exit` may be repeated, and add up.
 - A state remembers even when it's exited along with a state around it, and keeps that when an outer
   state's history goes unused. If both have history, each has its own clause in the table.
+- Only which tags are true counts for merging, and not which states have them, in what order or how
+  often. A tag that's never true gets its function, and no warning of its own.
 - `deep` and `afresh` stand on the same line as the word before them.
 - A line may be broken after a comma or inside a condition. `not` binds tightest, and `or` loosest.
 - Only the first mistake that's found is reported. A state's closing brace is where `history` with
