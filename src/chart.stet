@@ -1,8 +1,8 @@
 // A statechart, once it has been read and its names have been resolved.
 //
 // States are numbered in the order in which they're written, so the states inside any one of them
-// have the numbers that follow its own. State 0 is the chart itself. Events, guards and actions are
-// numbered in the order in which they first appear.
+// have the numbers that follow its own. State 0 is the chart itself. Events, guards, actions and
+// tags are numbered in the order in which they first appear.
 
 part proofs/chart
 
@@ -37,6 +37,7 @@ pub data State {
   children: List<Substate>,
   on_entry: List<Size>,
   on_exit: List<Size>,
+  tags: List<Size>,  // As they're written, so one may be repeated.
 }
 
 // A transition with no guard has `:all([])`.
@@ -79,6 +80,7 @@ pub type Chart {
   pub readonly events: List<Text>,
   pub readonly guards: List<Text>,
   pub readonly actions: List<Text>,
+  pub readonly tags: List<Text>,
 }
   claim is_tree(@states)
   claim are_keepers(@states, @keepers)
@@ -184,11 +186,12 @@ pub fn Chart.new(
   take events: List<Text>,
   take guards: List<Text>,
   take actions: List<Text>,
+  take tags: List<Text>,
 ) -> Chart {
   if not is_laid_out(states) { panic("the states don't form a tree") }
 
   proof layout_is_tree(states)
-  Chart { keepers: keepers_of(states), states, events, guards, actions }
+  Chart { keepers: keepers_of(states), states, events, guards, actions, tags }
 }
 
 fn keepers_of(states: [State]) -> List<Size?> {

@@ -351,6 +351,21 @@ test "plain history in a parallel state is refused" with scenarios {
   })
 }
 
+test "a tag with no name is refused" with scenarios {
+  text = `
+    chart oven {
+      state Cold { on heat -> Hot }
+      state Hot { tag; on cool -> Cold }
+    }
+    `
+
+  with_tool(() => {
+    write_file("oven.chart", text)
+    expect run_command("oven.chart")
+      == CommandResult { exit_code: 1, stderr: "oven.chart:3:18: error: expected a tag's name\n" }
+  })
+}
+
 test "a warning goes to standard error, and doesn't stop the output" with scenarios {
   with_tool(() => {
     expect run_command("- --table", input: "chart c \{ state A\n state B }") == CommandResult {

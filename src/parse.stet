@@ -43,6 +43,7 @@ type Parser {
   events: Names = Names {},
   guards: Names = Names {},
   actions: Names = Names {},
+  tags: Names = Names {},
 }
 
 // Fails with a scan.ParseError for the first mistake that it finds.
@@ -54,6 +55,7 @@ pub fn parse(text: Str) -> Chart {
     parser.events.numbers.keys(),
     parser.guards.numbers.keys(),
     parser.actions.numbers.keys(),
+    parser.tags.numbers.keys(),
   )
   for draft in take parser.drafts {
     target = draft.target.map(((written, offset)) => {
@@ -131,13 +133,14 @@ fn Parser.read_item(edit self, state: Size) {
     "parallel" => return @read_state(state, is_parallel: true)
     "initial" => @read_initial()
     "history" => return @read_history(state, start)
+    "tag" => @states[state].tags += @read_tags()
     "entry" => @states[state].on_entry += @read_actions()
     "exit" => @states[state].on_exit += @read_actions()
     "on" => @read_transition(state)
     else => {
       fail @input.error_at(
         start,
-        "expected `state`, `parallel`, `initial`, `history`, `entry`, `exit` or `on`",
+        "expected `state`, `parallel`, `initial`, `history`, `tag`, `entry`, `exit` or `on`",
       )
     }
   }
@@ -185,6 +188,7 @@ fn Parser.open_state(edit self, name: Str, offset: Size, is_parallel: Bool) {
     children: [],
     on_entry: [],
     on_exit: [],
+    tags: [],
   })
 }
 
@@ -242,9 +246,24 @@ fn Parser.read_actions(edit self) -> List<Size> {
   loop {
     name = @read_name("an action's name")
     actions.push(@actions.number(name))
-    if not @eat(",") { return actions }
-    @skip_lines()
+    if not @eat_comma() { return actions }
   }
+}
+
+fn Parser.read_tags(edit self) -> List<Size> {
+  var tags = List<Size>()
+  loop {
+    name = @read_name("a tag's name")
+    tags.push(@tags.number(name))
+    if not @eat_comma() { return tags }
+  }
+}
+
+// A line may be broken after a comma.
+fn Parser.eat_comma(edit self) -> Bool {
+  if not @eat(",") { return false }
+  @skip_lines()
+  true
 }
 
 fn Parser.read_transition(edit self, source: Size) {

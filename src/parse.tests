@@ -15,7 +15,7 @@ const sample = `
       on press [not x and (y or z)] -> Off / b,
         d
       state Left { state Off; state On { on tick } }
-      state Right
+      state Right { tag lit, warm }
     }
     state Off
   }
@@ -93,7 +93,7 @@ expect mistake("chart c \{\n state A \{") == "2:8: `A` has no closing brace"
 expect mistake_in("}") == "3:1: expected nothing after the chart"
 
 expect mistake_in("stat B")
-  == "2:1: expected `state`, `parallel`, `initial`, `history`, `entry`, `exit` or `on`"
+  == "2:1: expected `state`, `parallel`, `initial`, `history`, `tag`, `entry`, `exit` or `on`"
 
 expect mistake_in("state A") == "2:7: there's already a state `A` on line 1"
 expect mistake_in("state 9lives") == "2:7: expected a state's name"
@@ -156,6 +156,32 @@ expect mistake_in("on e [g] afresh -> A") == "2:10: `afresh` needs a target befo
 expect mistake_in("on e -> A afresh afresh") == "2:18: expected the end of the line"
 expect mistake_in("on e -> A / a afresh") == "2:15: expected the end of the line"
 expect mistake_in("on e -> A\nafresh").starts_with("3:1: expected `state`")
+
+test "tags may stand in any state, add up, and are numbered as they first appear" {
+  parsed = parse(`
+    chart c {
+      parallel P {
+        state A { tag busy, # why
+
+          hot; entry hot; tag busy }
+        tag awake
+      }
+      tag powered, hot
+    }
+    `)
+
+  expect parsed.tags == ["busy", "hot", "awake", "powered"] and parsed.actions == ["hot"]
+  expect parsed.states.map(state => state.tags) == [[3, 1], [2], [0, 1, 0]]
+}
+
+test "a tag needs a name, on its own line" {
+  expect mistake_in(each("tag", "tag; entry a", "tag\nbusy")) == "2:4: expected a tag's name"
+}
+
+expect mistake_in("tag 9lives") == "2:5: expected a tag's name"
+expect mistake_in("tag busy,; entry a") == "2:10: expected a tag's name"
+expect mistake_in("tag busy hot") == "2:10: expected the end of the line"
+expect mistake_in("tags busy").starts_with("2:1: expected `state`")
 
 test "a missing state is only reported once all that could hold it has been read" {
   expect mistake_in("on e -> B\nentry") == "3:6: expected an action's name"
