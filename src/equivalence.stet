@@ -48,6 +48,12 @@ fn is_row_kept(before: [Size], after: [Size], node_of: [Size]) -> Bool {
   before.size == after.size and every event, top in before { node_of.get(top) == after[event] }
 }
 
+pub fn are_tags_kept(original: Machine, merged: Machine, state_of: [Size]) -> Bool {
+  original.tags.size == state_of.size and every state, number in state_of {
+    number < merged.tags.size and merged.tags[number] == original.tags[state]
+  }
+}
+
 // `state_of` and `node_of` say what each of the original's states and diagram nodes became.
 pub fn is_faithful(original: Machine, merged: Machine, state_of: [Size], node_of: [Size]) -> Bool {
   merged.sequences == original.sequences
@@ -59,6 +65,7 @@ pub fn is_faithful(original: Machine, merged: Machine, state_of: [Size], node_of
     and every state, row in original.reactions {
       merged.reactions.get(state_of[state]) is some(kept) and is_row_kept(row, kept, node_of)
     }
+    and are_tags_kept(original, merged, state_of)
 }
 
 // For any answers of the guards, a diagram keeps its actions and goes to the merged destination.

@@ -11,16 +11,23 @@ fn may_merge(a: Str, b: Str) -> Bool {
   var diagrams = diagram.new<Outcome>()
   node_of = diagrams.add_all_changed(original.diagrams, outcome => outcome.renumbered(state_of))
   reactions = [0, 1, 3, 4].map(state => original.reactions[state].map(top => node_of[top]))
-  is_faithful(original, Machine { ..original, diagrams, reactions }, state_of, node_of)
+  tags = [0, 1, 3, 4].map(state => original.tags[state])
+  is_faithful(original, Machine { ..original, diagrams, reactions, tags }, state_of, node_of)
 }
 
 test "the check accepts a right merge" {
   expect may_merge("on e [g] -> Ring / p", "on e [g] -> Ring / p")
   expect may_merge("on e [g] -> B", "")
+  expect may_merge("tag hot", "tag hot")
 }
 
 test "the check refuses a merge that changes a guard, an action or a destination" {
   expect not may_merge("on e [g] / p", "on e [h] / p")
   expect not may_merge("on e [g] / p", "on e [g] / q")
   expect not may_merge("on e [g] -> Ring", "on e [g] -> Knock")
+}
+
+test "the check refuses a merge that changes a tag" {
+  expect not may_merge("tag hot", "") and not may_merge("", "tag hot")
+  expect not may_merge("tag hot", "tag cold")
 }

@@ -154,10 +154,21 @@ pub fn flatten(source: Chart) -> Flattened {
       sequences: search.sequences.items,
       diagrams: search.diagrams,
       reactions,
+      tags: search.combinations.items.map(combination => tags_of(source, combination.active)),
     },
     combinations: search.combinations.items,
     is_taken: search.is_taken,
   }
+}
+
+// The same tags always give the same list, whichever states have them.
+fn tags_of(source: Chart, active: [Size]) -> List<Size> {
+  if source.tags.is_empty() { return [] }
+
+  var tags = active.flat_map(state => source.states[state].tags)
+  tags.sort()
+  tags.dedup()
+  tags
 }
 
 fn transitions_by_state(source: Chart) -> List<List<Size>> {

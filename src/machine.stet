@@ -16,4 +16,5 @@ pub data Machine {
   sequences: List<List<Size>>,  // Each different sequence of actions is here once.
   diagrams: Diagrams<Outcome>,
   reactions: List<List<Size>>,  // A diagram for each state, and in it for each event.
+  tags: List<List<Size>>,       // The tags that are true in each state, in rising order.
 }

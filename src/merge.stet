@@ -29,9 +29,13 @@ pub fn merge(original: Machine) -> Merged {
 
   state_of = partition.equivalent_states(original)
   var diagrams = diagram.new<Outcome>(), reactions = List<List<Size>>()
+  var tags = List<List<Size>>()
   node_of = diagrams.add_all_changed(original.diagrams, outcome => outcome.renumbered(state_of))
   for state, row in original.reactions {
-    if state_of[state] == reactions.size { reactions.push(row.map(top => node_of[top])) }
+    if state_of[state] != reactions.size { continue }
+
+    reactions.push(row.map(top => node_of[top]))
+    tags.push(original.tags[state])
   }
 
   merged = Machine {
@@ -39,6 +43,7 @@ pub fn merge(original: Machine) -> Merged {
     sequences: original.sequences,
     diagrams,
     reactions,
+    tags,
   }
 
   if state_of[0] != 0 or not equivalence.is_faithful(original, merged, state_of, node_of) {

@@ -37,6 +37,21 @@ test "states stay apart if a guard, an action, a destination or an event differs
   expect not are_merged("on e / p", "on f / p")
 }
 
+test "states stay apart if their tags differ, however those are written" {
+  expect not are_merged("tag hot", "")
+  expect not are_merged("tag hot", "tag cold")
+  expect not are_merged("tag hot, busy", "tag hot")
+  expect are_merged("tag hot, busy", "tag busy; tag hot, busy")
+  expect are_merged("tag hot; state A1 \{ tag hot }", "state B1 \{ tag hot }")
+}
+
+test "states stay apart if they only lead to different tags" {
+  expect numbers_of(
+    "state A \{ on e -> B }; state B \{ on e -> C }; state C \{ tag hot; on e -> D }"
+      + "; state D \{ on e -> B }"
+  ) == [0, 1, 2, 0]
+}
+
 test "a difference that's far away keeps states apart, and a repeated pattern is folded" {
   ring = List.filled_by(600, at => {
     "state S{at} \{ on e -> S{(at + 1) % 600} {if at % 200 == 199 { "/ p" } else { "" }} }"
@@ -47,8 +62,9 @@ test "a difference that's far away keeps states apart, and a repeated pattern is
 
 // Crosses out the pairs of combinations that the model can tell apart, until no more can be.
 fn alike_pairs(expected: model.Model) -> Set<(Text, Text)> {
-  var runs = Map<Text, List<(List<Text>, Text)>>()
+  var runs = Map<Text, List<(List<Text>, Text)>>(), tags = Map<Text, List<Text>>()
   for names, before in expected.reachable() {
+    tags[names] = expected.true_tags(before)
     for event in model.events {
       for answers in model.all_answers() {
         run = expected.react(before, event, answers)
@@ -58,6 +74,7 @@ fn alike_pairs(expected: model.Model) -> Set<(Text, Text)> {
   }
 
   var alike = Set.of(runs.keys().flat_map(a => runs.keys().map(b => (a, b))))
+  alike.retain(((a, b)) => tags[a] == tags[b])
   loop {
     before = copy alike
     for (a, b) in before {
@@ -73,8 +90,7 @@ fn alike_pairs(expected: model.Model) -> Set<(Text, Text)> {
   }
 }
 
-test "combinations are merged exactly when the model can't tell them apart" (seed: u32) {
-  expected = model.random_model(seed, has_history: each(false, true))
+fn expect_merged_as(expected: model.Model) {
   source = parse.parse(expected.text())
   flat = flatten.flatten(source)
   state_of = merge(flat.machine).state_of
@@ -85,4 +101,16 @@ test "combinations are merged exactly when the model can't tell them apart" (see
       expect (state_of[a] == state_of[b]) == alike.has((a_names, b_names))
     }
   }
+}
+
+test "combinations are merged exactly when the model can't tell them apart" (seed: u32) {
+  expect_merged_as(model.random_model(seed, has_history: each(false, true)))
+}
+
+// An odd seed gives a quiet chart, in which it's often only a tag that tells two states apart.
+test "with tags too, combinations are merged exactly when the model can't tell them apart" (
+  seed: u32,
+) {
+  quiet = model.random_model(Int(seed) * 2 + 1, has_history: each(false, true))
+  expect_merged_as(quiet.with_tags(seed))
 }

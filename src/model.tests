@@ -6,6 +6,9 @@ import ./formula { Answers, Formula }
 pub const events: List<Text> = ["e", "f", "g"]
 pub const guards: List<Text> = ["a", "b", "c", "d"]
 
+// A guard, an event and a state have these names too.
+pub const tags: List<Text> = ["a", "e", "S1"]
+
 pub fn all_answers() -> List<Answers> { formula.all_answers(guards) }
 
 type Rule {
@@ -28,6 +31,7 @@ type Mode {
   entry: List<Text>,
   exit: List<Text>,
   rules: List<Rule> = [],
+  tags: List<Text> = [],
 }
 
 // Mode n is named Sn.
@@ -99,6 +103,17 @@ pub fn random_model(seed: Int, has_history: Bool) -> Model {
   Model { modes: author.modes }
 }
 
+// The same chart with a few tags. A mode may get several, or the same one twice.
+pub fn Model.with_tags(self, seed: Int) -> Model {
+  var rng = random.new(seed), modes = @modes
+  for _ in 0..1 + rng.below(6) {
+    number = rng.below(modes.size)
+    modes[number].tags.push(tags[rng.below(tags.size)])
+  }
+
+  Model { modes }
+}
+
 pub fn Model.text(self, number: Int = 0) -> Text {
   mode = @modes[number]
   keyword = if number == 0 { "chart" } else if mode.is_parallel { "parallel" } else { "state" }
@@ -116,6 +131,7 @@ pub fn Model.text(self, number: Int = 0) -> Text {
   }
 
   for child in mode.children { text += @text(child) }
+  for tag in mode.tags { text += "tag {tag}\n" }
   for rule in mode.rules {
     text += "on {rule.event}"
     if rule.condition is some(condition) { text += " [{condition.text()}]" }
@@ -140,6 +156,11 @@ pub data Run {
   active: Set<Int> = Set(),
   last_exit: Map<Int, Set<Int>> = Map(),  // All that was active when a mode was last exited.
   actions: List<Text> = [],
+}
+
+// A tag is true just when some active mode has it.
+pub fn Model.true_tags(self, run: Run) -> List<Text> {
+  tags.filter(tag => run.active.any(mode => @modes[mode].tags.has(tag)))
 }
 
 fn Model.path(self, number: Int, below: Int) -> Text {

@@ -1,9 +1,9 @@
 // Sorts a machine's states into blocks that behave identically.
 //
-// All the states start in one block. A block is split whenever its states differ, for some event
-// and some answers of the guards, in their actions or in the block that they go to. Only the states
-// that lead to a moved one are looked at again, and a block's largest part never moves, so a state
-// moves at most log2(n) times.
+// States with the same tags start in one block. A block is split whenever its states differ, for
+// some event and some answers of the guards, in their actions or in the block that they go to. Only
+// the states that lead to a moved one are looked at again, and a block's largest part never moves,
+// so a state moves at most log2(n) times.
 import ./diagram
 import ./machine { Machine, Outcome }
 
@@ -11,9 +11,15 @@ type Partition { block_of: List<Size>, members: List<Set<Size>> }
 
 // Returns each state's block. Blocks are numbered in the order of their first states.
 pub fn equivalent_states(flat: Machine) -> List<Size> {
-  everyone = Set.of(List.filled_by(flat.reactions.size, state => Size(state)))
-  var partition = Partition { block_of: List.filled(everyone.size, 0), members: [everyone] }
-  var suspects = copy everyone
+  var suspects = Set.of(List.filled_by(flat.reactions.size, state => Size(state)))
+  var partition = Partition { block_of: List.filled(suspects.size, 0), members: [suspects] }
+
+  // A chart without tags doesn't pay for grouping by them.
+  if flat.tags.any(tags => not tags.is_empty()) {
+    by_tags = suspects.keys().group_by(state => flat.tags[state]).values()
+    _ = partition.split(0, by_tags, suspects)
+  }
+
   sources = sources_of(flat)
   while not suspects.is_empty() {
     var next_suspects = Set<Size>()

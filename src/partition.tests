@@ -1,7 +1,7 @@
 import random
 
 // Few states do anything, so it takes many rounds to tell the others apart.
-fn random_machine(seed: Int) -> Machine {
+fn random_machine(seed: Int, has_tags: Bool) -> Machine {
   var rng = random.new(seed), diagrams = diagram.new<Outcome>(), reactions = List<List<Size>>()
   states = 1 + rng.below(60)
   events = rng.below(3)
@@ -15,7 +15,12 @@ fn random_machine(seed: Int) -> Machine {
     reactions.push(row)
   }
 
-  Machine { start_actions: [], sequences: [[], [0]], diagrams, reactions }
+  var tags = List.filled(states, List<Size>())
+  for edit listed in tags {
+    if has_tags and rng.below(4) == 0 { listed.push(rng.below(2)) }
+  }
+
+  Machine { start_actions: [], sequences: [[], [0]], diagrams, reactions, tags }
 }
 
 // Looks at every state in every round, and names each block by its first state.
@@ -27,14 +32,15 @@ fn plain_blocks(flat: Machine) -> List<Int> {
       (outcome.sequence, blocks[outcome.next])
     }))
 
-    blocks = rows.map(row => Int(rows.find(row) else panic("it's there")))
+    traits = List.filled_by(rows.size, state => (flat.tags[state], rows[state]))
+    blocks = traits.map(own => Int(traits.find(own) else panic("it's there")))
   }
 
   blocks
 }
 
 test "the blocks are those of the plain method, numbered in order" (seed: u32) {
-  flat = random_machine(seed)
+  flat = random_machine(seed, has_tags: each(false, true))
   plain = plain_blocks(flat)
   firsts = Set.of(plain).keys()
   expect equivalent_states(flat)
