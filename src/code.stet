@@ -1,7 +1,7 @@
 // Writes a machine in the output language, which is a small subset of C.
 //
 // Every name starts with the chart's and a word for its kind, so none can be a keyword, and a
-// guard, an action and an event may share a name.
+// guard, an action, an event and a tag may share a name.
 import ./chart { Chart }
 import ./layout { Check, Statement }
 import ./machine { Machine }
@@ -25,6 +25,10 @@ pub fn code_for(source: Chart, flat: Machine) -> Text {
   code += "  {name}_state = 0;\n}\n"
 
   for event in 0..source.events.size { add_event(edit code, source, flat, event) }
+  for tag, states in flat.states_by_tag(source.tags.size) {
+    add_tag(edit code, source, tag, states)
+  }
+
   code
 }
 
@@ -72,4 +76,21 @@ fn add_case(edit code: Text, source: Chart, states: [Size], statements: [Stateme
 
 fn check_text(source: Chart, check: Check) -> Text {
   "{if check.answer { "" } else { "!" }}{source.name()}_if_{source.guards[check.guard]}()"
+}
+
+// An event sets the state last, so its guards and actions get the answer from before it.
+fn add_tag(edit code: Text, source: Chart, tag: Size, states: [Size]) {
+  code += "\n"
+  if tag == 0 {
+    code += "// Tags. Unlike the functions above, these may be called from a guard or an action.\n"
+  }
+
+  code += "bool {source.name()}_is_{source.tags[tag]}(void) \{\n"
+  if not states.is_empty() {
+    code += "  switch ({source.name()}_state) \{\n"
+    for state in states { code += "  case {state}:\n" }
+    code += "    return true;\n  }\n"
+  }
+
+  code += "  return false;\n}\n"
 }

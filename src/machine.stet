@@ -18,3 +18,13 @@ pub data Machine {
   reactions: List<List<Size>>,  // A diagram for each state, and in it for each event.
   tags: List<List<Size>>,       // The tags that are true in each state, in rising order.
 }
+
+// For each tag, the states in which it's true, in rising order.
+pub fn Machine.states_by_tag(self, tag_count: Size) -> List<List<Size>> {
+  var by_tag = List.filled(tag_count, List<Size>())
+  for state, tags in @tags {
+    for tag in tags { by_tag[tag].push(state) }
+  }
+
+  by_tag
+}

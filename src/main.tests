@@ -321,6 +321,113 @@ test "history, deep and afresh are still names" with scenarios {
   ])
 }
 
+const tagged_kettle_code: [u8] = embed "../test/tagged_kettle.expected"
+
+test "each tag gets a function, with a case for each state that has it" with scenarios {
+  text = `
+    chart kettle {
+      state Idle { on boil [has_water] -> Heating }
+      state Heating { tag busy, hot; entry heat_on; exit heat_off; on tick [boiling] -> Cooling }
+      state Cooling { tag hot; on tick [cool] -> Idle / chime }
+    }
+    `
+
+  expect_code(text, tagged_kettle_code)
+}
+
+const tagged_lamp_code: [u8] = embed "../test/tagged_lamp.expected"
+
+test "a tag is true if any region has it, and the functions come as the tags first appear"
+    with scenarios {
+  text = `
+    chart lamp {
+      state Off { on press -> On }
+      parallel On {
+        on press -> Off
+        state Level {
+          state Dim { on turn -> Bright }
+          state Bright { tag hungry; entry boost; exit relax; on turn -> Dim }
+        }
+        state Radio {
+          state Quiet { on link -> Sending }
+          state Sending { tag sending, hungry; entry send; on sent -> Quiet / note }
+        }
+        tag awake
+      }
+    }
+    `
+
+  expect_code(text, tagged_lamp_code)
+}
+
+const tagged_washer_code: [u8] = embed "../test/tagged_washer.expected"
+
+test "a state that's only remembered doesn't make its tags true" with scenarios {
+  text = `
+    chart washer {
+      state Run {
+        history
+        tag running
+        on pause -> Paused
+        state Fill { entry open_valve; on full -> Spin }
+        state Spin { tag spinning; entry drum_on }
+      }
+      state Paused { on start -> Run }
+    }
+    `
+
+  expect_code(text, tagged_washer_code)
+}
+
+const tagged_pump_code: [u8] = embed "../test/tagged_pump.expected"
+
+test "the chart's own tag is always true, and that of a state that's never entered never is"
+    with scenarios {
+  text = `
+    chart pump {
+      tag powered
+      state Rest { on go -> Work / motor_on }
+      state Work { on stop -> Rest / motor_off }
+      state Service { tag open }
+    }
+    `
+
+  with_tool(() => {
+    expect run_command("-", input: text) == CommandResult {
+      stdout: tagged_pump_code.utf8() else panic("it's text"),
+      stderr: "<stdin>:5: warning: `Service` is never entered\n",
+    }
+  })
+}
+
+const tagged_reader_code: [u8] = embed "../test/tagged_reader.expected"
+
+test "`tag` is still a name, and a tag may be repeated or share its name" with scenarios {
+  text = `
+    chart reader {
+      state Wait { on tag [tag] -> tag / tag }
+      state tag {
+        tag tag, seen
+        tag seen; tag Wait
+        on gone -> Wait
+      }
+    }
+    `
+
+  expect_code(text, tagged_reader_code)
+}
+
+test "the table doesn't show tags" with scenarios {
+  text = `
+    chart door {
+      state Shut { tag safe; on push -> Open / chime }
+      state Open { tag draughty; on pull -> Shut }
+    }
+    `
+
+  expect_rows(text, ["    0  Shut (2)", "    1  Open (3)"])
+}
+
 test "a chart with a mistake is refused with its line, and nothing is written" with scenarios {
   with_tool(() => {
     refusal = CommandResult { exit_code: 1, stderr: "bad:2:21: error: there's no state `B`\n" }
