@@ -64,3 +64,19 @@ pub fn Device.call(self, function: Str, state: Int, true_guards: [Text]) -> Call
 
   call
 }
+
+// What a tag's function returns in this state.
+pub fn Device.is_true(self, tag: Str, state: Int) -> Bool {
+  first = @lines.find("bool {@prefix}is_{tag}(void) \{") else panic("no function for {tag}")
+  body = @lines[first + 1..@block_end(first)]
+  if body.join(" ") == "return false;" { return false }
+  if body[0] != "switch ({@prefix}state) \{"
+      or body.last_items(3).join(" ") != "return true; } return false;" {
+    panic("an unknown body for {tag}")
+  }
+
+  cases = body[1..body.size - 3]
+  numbers = cases.map(line => between(line, "case ", ":")?.to_int() else panic("a bad case"))
+  if numbers != Set.of(numbers).keys().sorted() { panic("the cases don't rise") }
+  numbers.has(state)
+}

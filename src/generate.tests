@@ -130,6 +130,45 @@ test "after any series of events, the state's number is that of the row with wha
   }
 }
 
+test "a tag is true at just the numbers of the rows in which an active state has it" (seed: u32) {
+  expected = model.random_model(seed, has_history: each(false, true)).with_tags(seed)
+  text = expected.text()
+  output = generate(text, :code_and_table).text
+  (running, numbers) = (device.load(output, "S0"), read_table(output, text))
+  tags = model.tags.filter(tag => text.contains("tag {tag}"))
+  for row, run in expected.reachable() {
+    expect tags.filter(tag => running.is_true(tag, numbers[row])) == expected.true_tags(run)
+  }
+
+  // The table by itself has the same numbers.
+  for row in generate(text, :table_only).text.lines() { expect output.contains("// {row}\n") }
+}
+
+// The actions are compared with those of the generator's own code for the chart without its tags.
+test "tags change no action, and are right after the start and after any series of events" (
+  seed: u32,
+) {
+  untagged = model.random_model(seed, has_history: each(false, true))
+  expected = untagged.with_tags(seed)
+  text = expected.text()
+  plain = device.load(generate(untagged.text(), :code_and_table).text, "S0")
+  running = device.load(generate(text, :code_and_table).text, "S0")
+  events = model.events.filter(event => text.contains("on {event}"))
+  tags = model.tags.filter(tag => text.contains("tag {tag}"))
+  var rng = random.new(seed), run = expected.start()
+  var call = running.call("start", -1, []), plain_call = plain.call("start", -1, [])
+  for _ in 0..100 {
+    expect call.actions == plain_call.actions
+    expect tags.filter(tag => running.is_true(tag, call.state)) == expected.true_tags(run)
+
+    event = events[rng.below(events.size)]
+    answers = model.guards.filter(_ => rng.below(2) == 0)
+    call = running.call("on_{event}", call.state, answers)
+    plain_call = plain.call("on_{event}", plain_call.state, answers)
+    run = expected.react(run, event, answers)
+  }
+}
+
 test "a merged state has a row for each of its combinations" {
   text = `
     chart c {

@@ -35,3 +35,29 @@ chart int {
 END
 test "$(grep -c goto awkward.c)" = 2
 cc $strict -ffreestanding -c awkward.c
+
+# Guards and actions that ask a tag, in two states that nothing but the tag tells apart.
+"$PROGRAM" - -o heater.c <<'END'
+chart heater {
+  state Cold { entry look; exit look; on flip [seen] -> Hot / look }
+  state Hot { tag hot; entry look; exit look; on flip [seen] -> Cold / look }
+  state Broken { tag broken }
+}
+END
+cat > asker.c <<'END'
+#include <stdio.h>
+#include "heater.c"
+void heater_do_look(void) { printf("%d", heater_is_hot()); }
+bool heater_if_seen(void) { heater_do_look(); return !heater_is_broken(); }
+int main(void) {
+  heater_start();
+  for (int n = 0; n < 2; n++) {
+    printf(" %d ", heater_is_hot());
+    heater_on_flip();
+  }
+  printf(" %d", heater_is_hot());
+  return 0;
+}
+END
+cc $strict asker.c -o asker
+test "$(./asker)" = "0 0 0000 1 1111 0"

@@ -54,6 +54,27 @@ awk 'BEGIN {
 }' > chart
 expect_table 24576 24
 
+# Sixteen regions that run no action, of which ten have a tag that's true in half of the states.
+awk 'BEGIN {
+  print "chart c { parallel P {"
+  for (n = 0; n < 16; n++) {
+    print "state R" n " { state A { on e" n " -> B }"
+    print "state B { on e" n " -> A" (n < 6 ? "" : "; tag t" n) " } }"
+  }
+  print "} }"
+}' > chart
+expect_table 65536 1024
+test "$(sed -n '/^\/\/ Tags/,$p' out.c | grep -c case)" = 5120
+
+# A ring whose states each have a tag of their own, and one from the chart.
+awk 'BEGIN {
+  print "chart c { tag all"
+  for (n = 0; n < 200000; n++) print "state S" n " { tag t" n "; on e -> S" (n + 1) % 200000 " }"
+  print "}"
+}' > chart
+expect_table 200000 200000
+test "$(sed -n '/^\/\/ Tags/,$p' out.c | grep -c case)" = 400000
+
 # Deep nesting.
 awk 'BEGIN {
   print "chart c {"
