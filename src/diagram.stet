@@ -371,6 +371,8 @@ pub fn Diagrams.nodes_of(self, diagram: Size) -> List<Size> {
     every earlier in 0..later { not leads_to(@nodes, result[earlier], result[later]) }
   }
 
+  if @nodes[diagram] is :leaf(_) { return [diagram] }
+
   var listed = Set<Size>(), pending: List<Size> = [diagram]
   while copy pending.last() is some(node) {
     invariant every done in listed {

@@ -76,7 +76,7 @@ pub fn parse(text: Str) -> Chart {
 // Skips blanks and a comment, but not a line break, and returns the offset of what follows.
 fn Parser.skip_blanks(edit self) -> Size {
   @input.skip_while(blanks)
-  if @input.eat("#") { _ = @input.eat_until('\n') }
+  if @input.peek_byte() == '#' { _ = @input.eat_until('\n') }
   @input.offset()
 }
 
