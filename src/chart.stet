@@ -128,6 +128,11 @@ pub spec fn parent_of(states: [State], state: Int) -> Int {
   if 0 <= state < states.size and states[state].parent is some(parent) { parent } else { -1 }
 }
 
+// A tag is true just when some active state has it.
+pub spec fn is_tag_true(states: [State], active: [Size], tag: Int) -> Bool {
+  any state in active { state < states.size and states[state].tags.has(tag) }
+}
+
 // Plain history covers a state's children, and deep history all that's inside it.
 pub spec fn covers(states: [State], owner: Int, state: Int) -> Bool {
   is_inside(states, state, owner)

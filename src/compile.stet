@@ -37,6 +37,14 @@ pub fn compile(source: Chart) -> Compiled {
     }
   }
 
+  // A tag's function has a case for a row's number just when a state that's active there has the
+  // tag.
+  claim every tag, cases in result.merged.machine.states_by_tag(source.tags.size) {
+    every row, combination in rows {
+      cases.has(numbers[row]) == chart.is_tag_true(source.states, combination.active, tag)
+    }
+  }
+
   flat = flatten.flatten(source)
   merged = merge.merge(flat.machine)
 

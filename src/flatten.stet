@@ -124,6 +124,12 @@ pub fn flatten(source: Chart) -> Flattened {
     }
   }
 
+  // Each state has the tags of its combination's active states, and no others.
+  claim flat.tags.size == result.combinations.size
+  claim every state, tags in flat.tags {
+    are_true_tags(source, result.combinations[state].active, tags)
+  }
+
   by_state = transitions_by_state(source)
   start = step.start(source)
   var search = Search {
@@ -161,8 +167,18 @@ pub fn flatten(source: Chart) -> Flattened {
   }
 }
 
-// The same tags always give the same list, whichever states have them.
+pub spec fn are_true_tags(source: Chart, active: [Size], tags: [Size]) -> Bool {
+  every tag in 0..source.tags.size {
+    tags.has(tag) == chart.is_tag_true(source.states, active, tag)
+  }
+}
+
 fn tags_of(source: Chart, active: [Size]) -> List<Size> {
+  claim are_true_tags(source, active, result)
+
+  // So the same tags always give the same list, whichever states have them.
+  claim chart.is_rising(result)
+
   if source.tags.is_empty() { return [] }
 
   var tags = active.flat_map(state => source.states[state].tags)

@@ -21,9 +21,32 @@ pub data Machine {
 
 // For each tag, the states in which it's true, in rising order.
 pub fn Machine.states_by_tag(self, tag_count: Size) -> List<List<Size>> {
+  claim result.size == tag_count
+  claim every tag, states in result {
+    every state: Size {
+      states.has(state) == (state < @tags.size and @tags[state].has(tag))
+    }
+  }
+
   var by_tag = List.filled(tag_count, List<Size>())
   for state, tags in @tags {
-    for tag in tags { by_tag[tag].push(state) }
+    invariant every tag, states in by_tag {
+      every other: Size {
+        states.has(other) == (other < state and @tags[other].has(tag))
+      }
+    }
+
+    for at, added in tags {
+      invariant every tag, states in by_tag {
+        every other: Size {
+          states.has(other)
+            == ((other < state and @tags[other].has(tag))
+              or (other == state and tags[..at].has(tag)))
+        }
+      }
+
+      by_tag[added].push(state)
+    }
   }
 
   by_tag

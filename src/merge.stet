@@ -23,6 +23,9 @@ pub fn merge(original: Machine) -> Merged {
     }
   }
 
+  // States only become one if they have the same tags.
+  claim equivalence.are_tags_kept(original, result.machine, result.state_of)
+
   claim result.state_of.size == original.reactions.size
   claim every number in result.state_of { number < result.machine.reactions.size }
   claim result.state_of[0] == 0 and result.machine.start_actions == original.start_actions
