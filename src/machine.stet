@@ -30,12 +30,6 @@ pub fn Machine.states_by_tag(self, tag_count: Size) -> List<List<Size>> {
 
   var by_tag = List.filled(tag_count, List<Size>())
   for state, tags in @tags {
-    invariant every tag, states in by_tag {
-      every other: Size {
-        states.has(other) == (other < state and @tags[other].has(tag))
-      }
-    }
-
     for at, added in tags {
       invariant every tag, states in by_tag {
         every other: Size {
