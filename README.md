@@ -35,7 +35,7 @@ its way through a pipe.
 
 A transition is `on EVENT [CONDITION] -> TARGET / ACTION, ...`, and each of the last three parts may
 be left out. An item ends at a line break or a `;`. A name is ASCII letters, digits and `_`, and
-starts with a letter. Events, guards and actions need no declaration.
+starts with a letter. Events, guards, actions and tags need no declaration.
 
 A target is a name, or a path such as `Level.Dim`. It's looked for beside the transition's own state
 first, and then anywhere in the chart, where it must fit just one state. `.On.Level` starts from the top.
@@ -89,6 +89,39 @@ or not. No other state forgets.
 
 A state may have one such item, if it has states inside it, and a parallel state's has to be
 `history deep`. The chart itself can't have one. `history`, `deep` and `afresh` can still be names.
+
+## Tags
+
+    chart kettle {
+      state Idle { on boil [has_water] -> Heating }
+      state Heating { tag busy, hot; entry heat_on; exit heat_off; on tick [boiling] -> Cooling }
+      state Cooling { tag hot; on tick [cool] -> Idle / chime }
+    }
+
+Tags let your own code ask what the chart is doing by name, as in `if (!kettle_is_busy()) sleep();`,
+where a state's number may change with any edit. Each tag gets a function, which is true just when
+some active state has that tag. A state that's only remembered isn't active.
+
+    bool kettle_is_hot(void) {
+      switch (kettle_state) {
+      case 1:
+      case 2:
+        return true;
+      }
+      return false;
+    }
+
+These functions end the code, in the order in which the tags first appear. Unlike the others, they
+may be called from a guard or an action. During an event, they answer as they did before it. The
+actions of `kettle_start()` get the answers that hold after it, since the state begins as 0.
+
+`tag` takes one name or more, and may stand in any state, parallel state or the chart itself. It may
+be repeated, and adds up. Several states may have the same tag, and naming one twice is harmless. A
+tag may share its name with a state, event, guard or action, and `tag` can still be a name.
+
+Adding a tag never changes which actions run, or their order. But two combinations only share a number
+if the same tags are true in them, now and after any events. So a new tag may renumber the states and
+add to them, up to one for each row of the table. The table doesn't show tags.
 
 ## The output
 
@@ -172,20 +205,25 @@ don't show that the tool finishes, or that it never stops with an internal error
 - **All of those together** (src/compile.stet), given the checks below. State 0 is the start. In any
   reachable combination, an event's statements run just the actions that the chart asks for, in its
   order, and leave the state at the number of the combination that the chart goes to.
+- **Tags** (src/compile.stet), given the same checks. A tag's cases include a reachable combination's
+  number just when a state that's active there has the tag. The claim above covers charts with tags,
+  and its rules for which actions run don't mention them.
 - **Refusals** (src/main.stet). No code or table is written for a chart that's refused.
 
 **Checked on every run,** before anything is written. A check that fails stops the tool.
 - That the states which were read form a tree. The proofs about exits and entries rest on this.
 - The merge. It's proved that if the check passes, each state runs the same actions as the one that
-  it became, and goes to what its destination became, for any series of events and answers.
+  it became, and goes to what its destination became, for any series of events and answers. The
+  two also have the same tags.
 
 **Only tested:**
 - Reading the chart, finding its targets, and noticing its mistakes and their lines.
 - That a good chart passes both checks, and that all the states that can be merged are.
 - That the table has no row for a combination that can't be reached, and the warnings.
 - Wording what's remembered as clauses, and that no two rows read the same.
-- Printing the table and the C: the names, the labels, the `switch`, the start function and the
-  state's type. So too that a C compiler reads the statements as src/running.stet does.
+- Printing the table and the C: the names, the labels, the `switch`, the start function, the
+  tags' functions, their cases' order and the state's type. So too that a C compiler reads the
+  statements as src/running.stet does.
 - That guards are asked in the order in which they first appear, and that the `if`s are never nested
   deeper than C99 allows.
 - The exit codes, and that `--out` is replaced whole or not at all, and is never the chart.
@@ -193,5 +231,7 @@ don't show that the tool finishes, or that it never stops with an internal error
 On random charts, with history and without, the generated text is run from every row of its table,
 for every event and all answers of the guards, and is compared with a separate interpreter of the
 rules above. In case those two share a mistake, another test only checks that entries and exits pair
-up and agree with the table. Scripts have a C compiler compare the generated jumps with its own
-reading of random conditions over twelve guards, and run charts of up to 200,000 states.
+up and agree with the table. Random charts also get tags, whose functions are compared with that
+interpreter in every row, while their actions are compared with those of the chart without its tags.
+Scripts have a C compiler compare the generated jumps with its own reading of random conditions over
+twelve guards, ask tags from guards and actions, and run charts of up to 200,000 states.
