@@ -178,43 +178,42 @@ The only limits are memory, and the stack for a condition that's nested more tha
 ## What's proved, and what's tested
 
 The proofs start from a chart that has been read, and stop at the statements of each `case`, before
-those are printed as C. They cover every chart, every event and all answers of the guards. They
-don't show that the tool finishes, or that it never stops with an internal error.
+those are printed as C. They cover every chart, every event and all answers of the guards, and rest on
+the two checks below. They don't show that the tool finishes, how long it takes, or that it never
+stops with an internal error.
 
 **Proved:**
-- **Priority** (src/priority.stet). A state takes only its first enabled transition, and none if a
-  state inside it has an enabled one. No two that are taken clash, and a state's pick is only dropped
-  if it clashes with one that an earlier region takes. If any is enabled, the event isn't lost.
+- **Priority** (src/priority.stet). An active state takes its first enabled transition, and no other.
+  It takes none if a state inside it has an enabled one, or if its own would exit a state that an
+  earlier region's already exits. An event isn't lost while a transition is enabled for it.
 - **Exits and entries** (src/chart.stet, src/step.stet). A transition exits and enters just the
   states that the rules above name, once each, and never the chart itself. Exits run from the inside
   out, then the transitions' actions, and then entries from the outside in. Every target ends up
   active, and no state is entered while it's still active.
-- **History** (src/resuming.stet). A state with history that's entered with no target inside it
-  resumes just what was active at its last exit, whatever events came between, unless it was told to
-  forget. A state enters its initial child if no history covers its children, or if each one that
-  does has the target inside it or is told to forget in that step. Nothing is remembered at the
-  start, or inside a target after `afresh`.
+- **History** (src/resuming.stet). When a state is entered with no target inside it, `history` resumes
+  the child that was active at its last exit, and `history deep` all that was active inside it. That
+  holds whatever events came between, unless it was told to forget. If neither the target nor a
+  history decides which child is entered, the initial one is. Nothing is remembered at the start, or
+  inside a target after `afresh`.
 - **Legal combinations** (src/step.stet). At the start and after every event, whatever is resumed,
   each active state's parent is active. An active parallel state has all its regions active, and any
   other active parent just one child.
 - **The search** (src/flatten.stet). Every reachable combination is found, with what it remembers, and
   none is listed twice.
-- **The statements** (src/layout.stet). With their `if`s and `goto`s, they do what the merged machine
-  says. They ask a guard at most once and before any action, and set the state last. A state only
-  goes without a case if it has nothing to do. src/running.stet says what each statement means.
-- **All of those together** (src/compile.stet), given the checks below. State 0 is the start. In any
-  reachable combination, an event's statements run just the actions that the chart asks for, in its
-  order, and leave the state at the number of the combination that the chart goes to.
-- **Tags** (src/compile.stet), given the same checks. A tag's cases include a reachable combination's
-  number just when a state that's active there has the tag. The claim above covers charts with tags,
-  and its rules for which actions run don't mention them.
+- **The event functions** (src/compile.stet, src/layout.stet). State 0 is the start. In any reachable
+  combination, an event runs just the actions that the chart asks for, in its order, and leaves the
+  state at the number of the combination that the chart goes to. It asks a guard at most once and
+  before any action, and sets the state last. A state only goes without a `case` if it has nothing to
+  do. All of that holds whatever tags the chart has.
+- **Tags** (src/compile.stet). A tag's function has a `case` for a reachable combination's number just
+  when some state that's active in that combination has the tag.
 - **Refusals** (src/main.stet). No code or table is written for a chart that's refused.
 
 **Checked on every run,** before anything is written. A check that fails stops the tool.
-- That the states which were read form a tree. The proofs about exits and entries rest on this.
-- The merge. It's proved that if the check passes, each state runs the same actions as the one that
-  it became, and goes to what its destination became, for any series of events and answers. The
-  two also have the same tags.
+- That the states which were read form a tree.
+- That the merge changed nothing. It's proved that if this check passes, combinations that share a
+  number have the same tags, run the same actions and go to the same numbers, for any series of
+  events and answers.
 
 **Only tested:**
 - Reading the chart, finding its targets, and noticing its mistakes and their lines.
@@ -222,8 +221,8 @@ don't show that the tool finishes, or that it never stops with an internal error
 - That the table has no row for a combination that can't be reached, and the warnings.
 - Wording what's remembered as clauses, and that no two rows read the same.
 - Printing the table and the C: the names, the labels, the `switch`, the start function, the
-  tags' functions, their cases' order and the state's type. So too that a C compiler reads the
-  statements as src/running.stet does.
+  tags' functions, their cases' order and the state's type. So too that the statements mean to a C
+  compiler what the proofs take them to mean (src/running.stet).
 - That guards are asked in the order in which they first appear, and that the `if`s are never nested
   deeper than C99 allows.
 - The exit codes, and that `--out` is replaced whole or not at all, and is never the chart.
