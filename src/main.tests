@@ -473,6 +473,43 @@ test "a tag with no name is refused" with scenarios {
   })
 }
 
+fn expect_refusal(chart_text: Str, error: Str) {
+  with_tool(() => {
+    write_file("slip", chart_text)
+    for options in ["", "--table", "-o old.c"] {
+      expect run_command("slip {options}")
+        == CommandResult { exit_code: 1, stderr: "slip:{error}\n" }
+    }
+
+    expect read_file("old.c") == "old"
+  })
+}
+
+test "a state whose braces were forgotten is refused" with scenarios {
+  kettle = `
+    chart kettle {
+      state Idle { on boil -> Heating }
+      state Heating
+        entry heat_on
+        exit heat_off
+        on done -> Idle
+    }
+    `
+
+  expect_refusal(
+    kettle,
+    "3:9: error: `Heating` is missing its braces, since line 4 is indented under it",
+  )
+
+  tabbed = "chart lamp \{\n\tstate Off \{ on press -> On }\n\tstate On;  # Two levels.\n\n"
+    + "\t\t# The first is the initial one.\n\t\tstate Dim \{ on press -> Bright }\n"
+    + "\t\tstate Bright \{ entry boost }\n}\n"
+  expect_refusal(
+    tabbed,
+    "3:8: error: `On` is missing its braces, since line 6 is indented under it",
+  )
+}
+
 test "a warning goes to standard error, and doesn't stop the output" with scenarios {
   with_tool(() => {
     expect run_command("- --table", input: "chart c \{ state A\n state B }") == CommandResult {
