@@ -1,3 +1,4 @@
+import random
 import tasks
 
 fn mistake(text: Str) -> Text {
@@ -182,6 +183,65 @@ expect mistake_in("tag 9lives") == "2:5: expected a tag's name"
 expect mistake_in("tag busy,; entry a") == "2:10: expected a tag's name"
 expect mistake_in("tag busy hot") == "2:10: expected the end of the line"
 expect mistake_in("tags busy").starts_with("2:1: expected `state`")
+
+const indentations: List<Text> = ["", " ", "  ", "\t", "\t\t", " \t", "\t ", "  \t"]
+
+// What may lie between two items, up to the start of the second one's line.
+const gaps: List<Text> = ["\n", ";\n", " ; # why\n", "\n\n", "\n      \n", "\n\t\t\t# why\n;\n"]
+
+const items: List<Text> = [
+  "state C",
+  "parallel C \{ state D }",
+  "initial B",
+  "history",
+  "history deep",
+  "tag t",
+  "entry a",
+  "exit a",
+  "on e -> B",
+]
+
+fn unindented(text: Str) -> Text { text.lines().map(line => line.trim()).join("\n") }
+
+test "an item indented under a state never goes to its parent, and other indentation means nothing" (
+  seed: u32,
+) {
+  var rng = random.new(seed)
+  for outer in indentations {
+    for inner in indentations {
+      (gap, item) = (gaps[rng.below(gaps.size)], items[rng.below(items.size)])
+      (before, after) = [("", ""), ("", ""), ("", " \{}"), ("state A; ", "")][rng.below(4)]
+      lead = ["", "", "; "][rng.below(3)]
+      text =
+        "chart c \{ state P \{\n{outer}{before}state B{after}{gap}{inner}{lead}{item}\n} }".replace(
+          "\n",
+          ["\n", "\r\n"][rng.below(2)],
+        )
+
+      is_deeper = inner.size > outer.size and inner.first_bytes(outer.size) == outer
+      if is_deeper and before == "" and after == "" {
+        expect mistake(text).starts_with("2:{outer.size + 7}: `B` is missing its braces")
+      } else {
+        expect parse(text) == parse(unindented(text))
+      }
+    }
+  }
+}
+
+test "a state without braces may have anything after it but an item that's indented under it" {
+  rest = each(
+    "; entry a\n  exit a }",
+    "\n  # why\n}",
+    "\n  } state C",
+    "\n}\n  state C",
+    "\n\rentry a }",
+  )
+  expect mistake("chart c \{ state P \{\nstate B{rest}\n}") == "accepted"
+}
+
+expect mistake_in("parallel P\n  state B").starts_with("2:10: `P` is missing its braces")
+expect mistake_in("state B\n  \{ entry a }").starts_with("3:3: expected `state`")
+expect mistake("chart c \{\nstate A\n  ") == "1:1: `c` has no closing brace"
 
 test "a missing state is only reported once all that could hold it has been read" {
   expect mistake_in("on e -> B\nentry") == "3:6: expected an action's name"
