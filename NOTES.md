@@ -1,9 +1,7 @@
 # Notes
 
 ## Open questions about the spec
-- May a tag cost state numbers? The ticket for tags doesn't mention merging, but one number can't
-  answer both true and false. So combinations whose tags differ are taken not to "behave
-  identically", and stay apart, even if their guards, actions and destinations are equivalent.
+None.
 
 ## Rules that must always hold
 1. An inner state's enabled transition always takes priority over its parent's.
@@ -45,6 +43,8 @@
 - Sibling states need different names. `entry` and `exit` may be repeated, and add up.
 - A state remembers even when it's exited along with a state around it, and keeps that when an outer
   state's history goes unused. If both have history, each has its own clause in the table.
+- A tag may cost state numbers. The owner has decided that combinations whose tags differ, now or
+  after any events, stay apart.
 - Only which tags are true counts for merging, and not which states have them, in what order or how
   often. A tag that's never true gets its function, and no warning of its own.
 - `deep` and `afresh` stand on the same line as the word before them.
