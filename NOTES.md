@@ -1,7 +1,12 @@
 # Notes
 
 ## Open questions about the spec
-None.
+- Does the rule for forgotten braces look past a closing brace, which "isn't an item"? It's taken
+  not to. A state that's the last in its parent has no next item, however the lines after the
+  parent's brace are indented.
+- Does an item still begin its line if a `;` stands before it there? For the item after a state
+  without braces it's taken to, since a `;` between them "makes no difference". Its indentation is
+  what comes before the `;`. A state with a `;` before it doesn't begin its line.
 
 ## Rules that must always hold
 1. An inner state's enabled transition always takes priority over its parent's.
@@ -14,7 +19,8 @@ None.
    events arrive and whatever the guards answer.
 5. The table lists every reachable combination once, with what its inactive states remember, under
    the number that the generated code holds while the chart is in it.
-6. A chart with a mistake is refused with its line, and no code is written.
+6. A chart with a mistake is refused with its line, and no code is written. The slips that README.md
+   lists are mistakes.
 7. No event runs the chart's own entry or exit actions, in any state, whatever the guards answer.
 8. A state with history that's entered with no target inside it resumes just what was active at its
    last exit, whatever events came between, unless it was told to forget.

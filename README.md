@@ -58,6 +58,21 @@ warning. A transition on the chart itself applies in every state. If it has a ta
 active state, runs its actions, and enters the states down to its target. If the target lies in the
 top-level state that was active, that state too is exited and entered again.
 
+## Slips that are refused
+
+Some slips leave a chart that could be read, but means something else. Each of these is refused as a
+mistake. A slip outside these rules isn't noticed.
+
+**Forgotten braces,** which would give a state's items to its parent:
+
+    state Heating
+      entry heat_on
+
+It's a mistake, on the state's line, if a state without braces begins its line, and the next item, of
+any kind, begins a later line with that same indentation and more. Spaces and tabs are compared as
+they're written. Blank lines, comments and a `;` between them make no difference. A closing brace
+isn't an item. Indentation means nothing anywhere else.
+
 ## History
 
     chart washer {

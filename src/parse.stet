@@ -126,11 +126,17 @@ fn Parser.read_chart(edit self) {
   if not @input.is_at_end() { fail @input.error("expected nothing after the chart") }
 }
 
+// Whether `read_item` knows the word that comes next.
+fn Parser.is_at_item(self) -> Bool {
+  word = @input.rest[..@input.rest.skip(0, name_bytes)]
+  word is "state" | "parallel" | "initial" | "history" | "tag" | "entry" | "exit" | "on"
+}
+
 fn Parser.read_item(edit self, state: Size) {
   start = @skip_blanks()
   match @input.eat_while(name_bytes) {
-    "state" => return @read_state(state, is_parallel: false)
-    "parallel" => return @read_state(state, is_parallel: true)
+    "state" => return @read_state(state, start, is_parallel: false)
+    "parallel" => return @read_state(state, start, is_parallel: true)
     "initial" => @read_initial()
     "history" => return @read_history(state, start)
     "tag" => @states[state].tags += @read_tags()
@@ -155,7 +161,7 @@ fn Parser.expect_item_end(edit self) {
   }
 }
 
-fn Parser.read_state(edit self, parent: Size, is_parallel: Bool) {
+fn Parser.read_state(edit self, parent: Size, keyword_at: Size, is_parallel: Bool) {
   start = @skip_blanks()
   name = @read_name("a state's name")
   if @directory.child(parent, name) is some(twin) {
@@ -165,8 +171,40 @@ fn Parser.read_state(edit self, parent: Size, is_parallel: Bool) {
   @open_state(name, start, is_parallel)
   if not @eat("\{") {
     @expect_item_end()
+    if @is_next_item_under(keyword_at) {
+      line = @lines.line_at(@input.offset())
+      fail @input.error_at(
+        start,
+        "`{name}` is missing its braces, since line {line} is indented under it",
+      )
+    }
+
     @close_state()
   }
+}
+
+// Skips to what follows the item that starts at `start`. Returns whether that item begins its line,
+// and another begins a later one with the same indentation and more.
+fn Parser.is_next_item_under(edit self, start: Size) -> Bool {
+  var inner: Str = ""
+  while @eat(";") {}
+  while @eat("\n") {
+    inner = @input.eat_while(blanks)
+    while @eat(";") {}
+  }
+
+  if inner.is_empty() or not @is_at_item() { return false }
+
+  before = @input.text_since(0)[..start]
+  last = before.bytes.find_last_where(byte => not blanks.has(byte)) else return false
+  before[last] == '\n' and is_deeper(inner, before[last + 1..])
+}
+
+// Only spaces and tabs count, and neither stands for the other.
+fn is_deeper(inner: Str, outer: Str) -> Bool {
+  inner != outer
+    and inner.replace("\r", "").strip_prefix(outer.replace("\r", "")) is some(more)
+    and not more.is_empty()
 }
 
 fn Parser.open_state(edit self, name: Str, offset: Size, is_parallel: Bool) {
