@@ -510,6 +510,46 @@ test "a state whose braces were forgotten is refused" with scenarios {
   )
 }
 
+test "a comma that was left before `history` is refused" with scenarios {
+  washer = `
+    chart washer {
+      state Run {
+        tag busy,
+        history
+        on pause -> Paused
+        state Fill { on tick -> Wash }
+        state Wash { entry drum_on }
+      }
+      state Paused { on start -> Run }
+    }
+    `
+
+  expect_refusal(washer, "3:13: error: this comma makes the `history` on line 4 a tag's name")
+}
+
+test "`history` is still a name, and an indented comment or brace is no item" with scenarios {
+  logger = `
+    chart logger {
+      state Idle {
+        entry wake, history
+        on dump -> Full / open,
+          history,
+          close
+      }
+      state Full
+          # Nothing more is logged.
+      on wipe -> Done
+      state Done
+        }
+    `
+
+  with_tool(() => {
+    rows = "    0  Idle (2)\n    1  Full (8)\n    1  Done (11)\n"
+    expect run_command("- --table", input: logger)
+      == CommandResult { stdout: "State  Active in the chart (line)\n{rows}" }
+  })
+}
+
 test "a warning goes to standard error, and doesn't stop the output" with scenarios {
   with_tool(() => {
     expect run_command("- --table", input: "chart c \{ state A\n state B }") == CommandResult {
