@@ -243,6 +243,39 @@ expect mistake_in("parallel P\n  state B").starts_with("2:10: `P` is missing its
 expect mistake_in("state B\n  \{ entry a }").starts_with("3:3: expected `state`")
 expect mistake("chart c \{\nstate A\n  ") == "1:1: `c` has no closing brace"
 
+// What may follow a comma.
+const breaks: List<Text> = ["", " ", "\n", " # why\n  ", "\r\n\n# why,\n\t"]
+
+test "a list never swallows a `history` from a later line, and takes that name anywhere else" (
+  seed: u32,
+) {
+  var rng = random.new(seed)
+  for keyword in ["tag", "entry", "exit", "on e /", "on e [g] -> B /"] {
+    names = List<Text>.filled_by(1 + rng.below(4), _ => ["a", "history", "history2"][rng.below(3)])
+    var text = "chart c \{ state P \{ state B\n{keyword} {names[0]}", comma_line = 0, gap = ""
+    for name in names[1..] {
+      comma_line = text.lines().size
+      gap = breaks[rng.below(breaks.size)]
+      text += ",{gap}{name}"
+    }
+
+    text += ["\n", "; ", " ", " # why,\n"][rng.below(4)] + "} }"
+    if names.last() == "history" and gap.has('\n') {
+      expect mistake(text).starts_with("{comma_line}:") and mistake(text).contains("this comma")
+    } else {
+      parsed = parse(text)
+      state = parsed.states[1]
+      actions = state.on_entry + state.on_exit + parsed.transitions.flat_map(it => it.actions)
+      expect state.tags.map(tag => parsed.tags[tag]) + actions.map(action => parsed.actions[action])
+        == names
+      expect state.history is none
+    }
+  }
+}
+
+expect mistake_in("state B \{ state C; exit a,\nhistory deep }")
+  == "2:26: this comma makes the `history` on line 3 an action's name"
+
 test "a missing state is only reported once all that could hold it has been read" {
   expect mistake_in("on e -> B\nentry") == "3:6: expected an action's name"
   expect mistake_in("initial B\nentry") == "3:6: expected an action's name"
