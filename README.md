@@ -73,6 +73,15 @@ any kind, begins a later line with that same indentation and more. Spaces and ta
 they're written. Blank lines, comments and a `;` between them make no difference. A closing brace
 isn't an item. Indentation means nothing anywhere else.
 
+**A comma left before `history`,** which would make it a name and leave the state with no history:
+
+    tag busy,
+    history
+
+It's a mistake, on the comma's line, if the last name in a list is `history`, and it stands on a later
+line than the comma before it. That goes for the lists after `tag`, `entry`, `exit` and `/`.
+Everywhere else, `history` is still a usable name.
+
 ## History
 
     chart washer {

@@ -280,28 +280,32 @@ fn Parser.read_history(edit self, state: Size, start: Size) {
 }
 
 fn Parser.read_actions(edit self) -> List<Size> {
-  var actions = List<Size>()
-  loop {
-    name = @read_name("an action's name")
-    actions.push(@actions.number(name))
-    if not @eat_comma() { return actions }
-  }
+  @read_names("an action's name").map(name => @actions.number(name))
 }
 
 fn Parser.read_tags(edit self) -> List<Size> {
-  var tags = List<Size>()
-  loop {
-    name = @read_name("a tag's name")
-    tags.push(@tags.number(name))
-    if not @eat_comma() { return tags }
-  }
+  @read_names("a tag's name").map(name => @tags.number(name))
 }
 
-// A line may be broken after a comma.
-fn Parser.eat_comma(edit self) -> Bool {
-  if not @eat(",") { return false }
-  @skip_lines()
-  true
+// A line may be broken after a comma, but not before a last name of `history`. That's more likely
+// the item, after a comma that was left behind.
+fn Parser.read_names(edit self, what: Str) -> List<Str> {
+  var names = List<Str>(), comma_before_break: Size? = none
+  loop {
+    names.push(@read_name(what))
+    comma = @skip_blanks()
+    if not @eat(",") { break }
+
+    comma_before_break = if @eat("\n") { comma } else { none }
+    @skip_lines()
+  }
+
+  if comma_before_break is some(comma) and names.last() == "history" {
+    line = @lines.line_at(@input.offset())
+    fail @input.error_at(comma, "this comma makes the `history` on line {line} {what}")
+  }
+
+  names
 }
 
 fn Parser.read_transition(edit self, source: Size) {
