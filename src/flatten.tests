@@ -35,6 +35,29 @@ test "every reachable combination is found once, and reacts as the model does" (
   }
 }
 
+// The table's rows and the state numbers come from this order, so a user's files depend on it.
+test "combinations are found breadth first, by event, and then by each guard's yes before its no" (
+  seed: u32,
+) {
+  expected = model.random_model(seed, has_history: each(false, true))
+  source = parse.parse(expected.text())
+  in_order = formula.all_answers(source.guards.reversed()).reversed()
+  var runs: List<model.Run> = [expected.start()], found = Set.of([expected.row(runs[0])]), done = 0
+  while copy runs.get(done) is some(before) {
+    for event in source.events {
+      for answers in in_order {
+        run = expected.react(before, event, answers)
+        if not found.has(expected.row(run)) { runs.push(run) }
+        found.add(expected.row(run))
+      }
+    }
+
+    done += 1
+  }
+
+  expect rows.of(source, flatten(source).combinations) == found.keys()
+}
+
 // Forty regions, where `#` in each one's transition stands for its number.
 fn regions_with(transition: Str) -> Flattened {
   regions = List.filled_by(40, number => {
