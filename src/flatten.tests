@@ -14,7 +14,8 @@ fn outcome_of(flat: Machine, source: Chart, top: Size, answers: formula.Answers)
 }
 
 test "every reachable combination is found once, and reacts as the model does" (seed: u32) {
-  expected = model.random_model(seed, has_history: each(false, true))
+  drawn = model.random_model(seed, has_history: each(false, true))
+  expected = if each(false, true) { drawn.with_twins(seed) } else { drawn }
   reachable = expected.reachable()
   source = parse.parse(expected.text())
   Flattened { machine: flat, combinations, .. } = flatten(source)
@@ -39,7 +40,8 @@ test "every reachable combination is found once, and reacts as the model does" (
 test "combinations are found breadth first, by event, and then by each guard's yes before its no" (
   seed: u32,
 ) {
-  expected = model.random_model(seed, has_history: each(false, true))
+  drawn = model.random_model(seed, has_history: each(false, true))
+  expected = if each(false, true) { drawn.with_twins(seed) } else { drawn }
   source = parse.parse(expected.text())
   in_order = formula.all_answers(source.guards.reversed()).reversed()
   var runs: List<model.Run> = [expected.start()], found = Set.of([expected.row(runs[0])]), done = 0

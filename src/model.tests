@@ -114,6 +114,61 @@ pub fn Model.with_tags(self, seed: Int) -> Model {
   Model { modes }
 }
 
+// The same chart, but about half of its transitions have no target, and many of those look alike.
+pub fn Model.with_twins(self, seed: Int) -> Model {
+  var rng = random.new(seed), modes = @modes
+  choices: List<List<Text>> = [[], ["beep"], ["beep", "beep"], ["ring"]]
+  for edit mode in modes {
+    for edit rule in mode.rules {
+      if rng.below(2) == 0 { continue }
+      rule = Rule { ..rule, to: none, is_afresh: false, actions: choices[rng.below(choices.size)] }
+    }
+  }
+
+  Model { modes }
+}
+
+fn Author.add_plain_mode(edit self, parent: Int?) -> Int {
+  number = @modes.size
+  @modes.push(Mode { parent, entry: [], exit: [] })
+  if parent is some(outer) { @modes[outer].children.push(number) }
+  number
+}
+
+// A transition on `e`, with up to two guards that no other has.
+fn Author.add_own_rule(edit self, from: Int, to: Int?, actions: [Text]) {
+  name = "{from}_{@modes[from].rules.size}"
+  condition = formula.random_formula(edit @rng, ["a{name}", "b{name}"], 1 + @rng.below(2))
+  @modes[from].rules.push(Rule { from, event: "e", condition, to, is_afresh: false, actions })
+}
+
+// A parallel state with many regions, each one to three states deep, and any of whose states may
+// guard `e`. Such a transition does nothing, or else runs the same actions as all the others.
+pub fn wide_model(seed: Int, regions: Int) -> Model {
+  var author = Author { rng: random.new(seed), is_loud: false, has_history: false }
+  top = author.add_plain_mode(none)
+  (on, off) = (author.add_plain_mode(top), author.add_plain_mode(top))
+  author.modes[on].is_parallel = true
+  if seed % 2 == 0 { author.add_own_rule(on, off, ["stop"]) }
+
+  shared: List<Text> = if author.rng.below(2) == 0 { ["count"] } else { ["count", "beep"] }
+  for _ in 0..regions {
+    var from = on
+    for _ in 0..1 + author.rng.below(3) {
+      from = author.add_plain_mode(from)
+      for _ in 0..author.rng.below(3) {
+        if author.rng.below(3) == 0 {
+          author.add_own_rule(from, none, [])
+        } else {
+          author.add_own_rule(from, none, shared)
+        }
+      }
+    }
+  }
+
+  Model { modes: author.modes }
+}
+
 pub fn Model.text(self, number: Int = 0) -> Text {
   mode = @modes[number]
   keyword = if number == 0 { "chart" } else if mode.is_parallel { "parallel" } else { "state" }
@@ -137,7 +192,7 @@ pub fn Model.text(self, number: Int = 0) -> Text {
     if rule.condition is some(condition) { text += " [{condition.text()}]" }
     if rule.to is some(to) { text += " -> S{to}" }
     if rule.is_afresh { text += " afresh" }
-    for action in rule.actions { text += " / {action}" }
+    if not rule.actions.is_empty() { text += " / {rule.actions.join(", ")}" }
     text += "\n"
   }
 

@@ -1,7 +1,10 @@
 // Charts with many regions that guard one event, but whose code is small. None may cost much.
+import random
 import tasks
 import ./device
 import ./generate { Output }
+import ./model
+import ./parse
 
 // The time is far more than any of them needs, so that a busy machine passes too.
 fn generated(text: Str) -> Output {
@@ -39,4 +42,21 @@ test "32 zones count just those that are open" {
     answers = List.filled_by(count, at => "open{at * 7 % 32}")
     expect running.call("on_poll", 0, answers).actions == List<Text>.filled(count, "count")
   }
+}
+
+// Tries the code from the start, with anything from none to all of the guards true.
+fn expect_cheap_and_right(expected: model.Model) {
+  text = expected.text()
+  running = device.load(generated(text).text, "S0")
+  guards = parse.parse(text).guards
+  var rng = random.new(0)
+  for tenths in 0..=10 {
+    answers = guards.filter(_ => rng.below(10) < tenths)
+    expect running.call("on_e", 0, answers).actions
+      == expected.react(expected.start(), "e", answers).actions
+  }
+}
+
+test "regions that do nothing or the same thing are cheap, however they're nested and guarded" {
+  expect_cheap_and_right(model.wide_model(each(0..12), regions: 40))
 }

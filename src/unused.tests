@@ -54,6 +54,17 @@ test "the warnings are on just the lines that the model never reaches" (seed: u3
   expect warnings(source, flatten.flatten(source)).map(warning => warning.line) == unused_lines
 }
 
+test "a transition's warning doesn't depend on whether others have the same actions" (seed: u32) {
+  alike = model.random_model(seed, has_history: false).with_twins(seed).text()
+  var distinct = ""
+  for index, line in alike.lines() {
+    distinct += if line.starts_with("on ") { "{line.cut('/').0} / do{index}\n" } else { "{line}\n" }
+  }
+
+  expect generate.generate(alike, :table_only).warnings
+    == generate.generate(distinct, :table_only).warnings
+}
+
 test "a transition that can only be taken after resuming gets no warning" {
   text = `
     chart c {
