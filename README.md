@@ -193,6 +193,7 @@ A small chart can give a great deal of code, with no warning:
   which its target is inactive.
 - **Regions that guard the same event multiply its code,** since every mix of their actions is
   written out. Ten two-state regions, each with a guard of its own on `tick`, give 230 MB of C.
+  Regions are cheap if their transitions have no target, and either no actions or the same ones.
 - **Guards that belong together should first appear together.** If `[on1 or on2 or ...]` comes before
   `[on1 and hot1 or on2 and hot2 or ...]`, each pair doubles the code, and 20 pairs give 220 MB. With
   the paired condition written first, it's 3 KB.

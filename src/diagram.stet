@@ -294,6 +294,19 @@ pub fn Diagrams.add_all_changed<T: Key + Copy + Owned, U: Key + Copy>(
   copies
 }
 
+// Whether some answers of the guards lead a diagram to a result that's wanted.
+pub fn Diagrams.can_give(self, diagram: Size, is_wanted: fn(T) -> Bool) -> Bool {
+  var can = List.filled(@nodes.size, false)
+  for at, node in @nodes {
+    can[at] = match node {
+      :leaf(value) => is_wanted(value)
+      :test(test) => can[test.yes] or can[test.no]
+    }
+  }
+
+  can[diagram]
+}
+
 pub fn Diagrams.into_diagram(take self, top: Size) -> Diagram<T> {
   require top < @nodes.size
   claim result.nodes == (old self).nodes and result.top == top

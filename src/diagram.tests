@@ -73,3 +73,11 @@ test "a changed copy drops the tests that no longer matter" (formulas: List<Form
   missing = copies.leaf(-1)
   expect changed == copies.when(:one(formulas.map(formula => formula.condition())), found, missing)
 }
+
+test "a diagram can give just the results that some answers lead to" (formulas: List<Formula>) {
+  var store = new<Int>()
+  diagram = first_of(edit store, formulas)
+  for wanted in -1..formulas.size {
+    expect store.can_give(diagram, value => value == wanted) == results(store, diagram).has(wanted)
+  }
+}

@@ -274,7 +274,7 @@ fn Search.row_for(
     }
 
     if not decisions.has(candidates) {
-      decisions[candidates] = priority.decide(source.transitions, candidates)
+      decisions[candidates] = priority.decide(source.transitions, candidates, edit @is_taken)
     }
 
     spec before = self
@@ -305,9 +305,8 @@ fn Search.outcomes_of(
   for at, node in decision.nodes {
     invariant has_grown(self, old self) and outcomes.size == at
 
-    if node is :leaf(taken) {
-      for number in taken { @is_taken[number] = true }
-      made = step.step(source, from, taken)
+    if node is :leaf(stand_ins) {
+      made = step.step(source, from, stand_ins)
       outcomes.push(Outcome {
         sequence: @sequences.number(made.actions),
         next: @combinations.number(made.next),

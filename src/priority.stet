@@ -69,82 +69,154 @@ pub spec fn do_clash(transitions: [Transition], one: Size, other: Size) -> Bool 
     and max(first.leaves.first, second.leaves.first) < min(first.leaves.end, second.leaves.end)
 }
 
-// Which transitions are taken, for each answer of the guards.
-pub type Decision = Diagram<List<Size>>
-
-pub fn decide(transitions: [Transition], candidates: [Size]) -> Decision {
-  claim every answers: Answers {
-    result_at(result.nodes, result.top, answers) is some(taken)
-      and is_right_choice(transitions, candidates, answers, taken)
-  }
-
-  // Nothing is taken over an inner state's enabled transition, or an earlier one of its own state.
-  claim every answers: Answers {
-    result_at(result.nodes, result.top, answers) is some(taken) and every number in taken {
-      every other in candidates {
-        if holds(transitions[other].condition, answers) {
-          (inner, outer) = (transitions[other].source, transitions[number].source)
-          not (outer.first < inner.first and inner.end <= outer.end)
-            and (inner != outer or number <= other)
-        }
+// Nothing is taken over an inner state's enabled transition, or an earlier one of its own state.
+pub proof fn inner_state_wins(
+  transitions: [Transition],
+  candidates: [Size],
+  answers: Answers,
+  taken: [Size],
+) {
+  require is_right_choice(transitions, candidates, answers, taken)
+  claim every number in taken {
+    every other in candidates {
+      if other < transitions.size and holds(transitions[other].condition, answers) {
+        (inner, outer) = (transitions[other].source, transitions[number].source)
+        not (outer.first < inner.first and inner.end <= outer.end)
+          and (inner != outer or number <= other)
       }
     }
   }
+}
 
-  // An event isn't lost while a transition is enabled for it.
-  claim every answers: Answers {
-    if any number in candidates { is_enabled(transitions, answers, number) } {
-      result_at(result.nodes, result.top, answers) is some(taken) and taken.size > 0
+// An event isn't lost while a transition is enabled for it.
+pub proof fn event_is_not_lost(
+  transitions: [Transition],
+  candidates: [Size],
+  answers: Answers,
+  taken: [Size],
+  enabled: Size,
+) {
+  require is_right_choice(transitions, candidates, answers, taken)
+  require candidates.has(enabled) and is_enabled(transitions, answers, enabled)
+  claim taken.size > 0
+  decreases (transitions[enabled].source.end - transitions[enabled].source.first, enabled)
+
+  if candidates.first_where(other => {
+    is_enabled(transitions, answers, other) and outranks(transitions, other, enabled)
+  }) is some(other) {
+    event_is_not_lost(transitions, candidates, answers, taken, other)
+  }
+}
+
+// The stand-ins are candidates that can be taken together. They have just the routes of `taken`,
+// and just its actions, in the same order.
+pub spec fn stand_for(
+  transitions: [Transition],
+  candidates: [Size],
+  stand_ins: [Size],
+  taken: [Size],
+) -> Bool {
+  (every number in stand_ins { number < transitions.size and candidates.has(number) })
+    and (every later in 0..stand_ins.size {
+      every earlier in 0..later {
+        not do_clash(transitions, stand_ins[earlier], stand_ins[later])
+      }
+    })
+    and stand_ins.filter_map(number => transitions.get(number)?.route)
+      == taken.filter_map(number => transitions.get(number)?.route)
+    and stand_ins.flat_map(number => transitions.get(number)?.actions else [])
+      == taken.flat_map(number => transitions.get(number)?.actions else [])
+}
+
+// Stand-ins for the transitions that are taken, for each answer of the guards. If it listed those
+// themselves, every region that reacts would double its size, even if they all did the same thing.
+pub type Decision = Diagram<List<Size>>
+
+pub spec fn is_decided(transitions: [Transition], candidates: [Size], decision: Decision) -> Bool {
+  every answers: Answers {
+    result_at(decision.nodes, decision.top, answers) is some(stand_ins) and any taken: List<Size> {
+      is_right_choice(transitions, candidates, answers, taken)
+        and stand_for(transitions, candidates, stand_ins, taken)
     }
   }
+}
 
-  var choices = diagram.new<Choice>()
+// Also marks in `is_taken` each candidate that's taken for some answers of the guards.
+pub fn decide(
+  transitions: [Transition],
+  candidates: [Size],
+  edit is_taken: List<Bool>,
+) -> Decision {
+  claim is_decided(transitions, candidates, result)
+
+  var choices = diagram.new<Choice>(), by_actions = Map<List<Size>, Size>()
   var top = choices.leaf(Choice {})
   turns = in_turn(transitions, candidates)
   for at, candidate in turns {
+    invariant are_by_actions(transitions, turns, by_actions)
     invariant every answers: Answers {
       result_at(choices.nodes, top, answers) is some(choice)
-        and is_right_so_far(transitions, turns[..at], answers, choice)
+        and is_right_so_far(transitions, turns, at, answers, choice)
     }
 
+    stand_in = stand_in_for(transitions, candidate, edit by_actions)
     var next = diagram.new<Choice>()
-    if_enabled = next.add_changed(choices, top, choice => choice.offered(transitions, candidate))
-    if_disabled = next.add_changed(choices, top, choice => choice)
+    if_enabled =
+      next.add_changed(choices, top, choice => choice.offered(transitions, candidate, stand_in))
+    if_disabled = next.add_changed(choices, top, choice => choice.passed())
     next_top = next.when(transitions[candidate].condition, if_enabled, if_disabled)
     prove every answers: Answers {
       result_at(next.nodes, next_top, answers) is some(choice)
-        and is_right_so_far(transitions, turns[..at] + [candidate], answers, choice)
+        and is_right_so_far(transitions, turns, at + 1, answers, choice)
     } by {
       if result_at(choices.nodes, top, answers) is some(before)
           and result_at(next.nodes, next_top, answers) is some(after) {
-        one_more_turn(transitions, turns[..at], candidate, answers, before, after)
+        one_more_turn(transitions, turns, at, stand_in, answers, before, after)
       }
     }
 
+    if next.can_give(next_top, choice => choice.took_latest) { is_taken[candidate] = true }
     top = next_top
     choices = next
   }
 
   prove every answers: Answers {
-    result_at(choices.nodes, top, answers) is some(choice)
-      and is_right_choice(transitions, candidates, answers, choice.taken)
+    result_at(choices.nodes, top, answers) is some(choice) and any taken: List<Size> {
+      is_right_choice(transitions, candidates, answers, taken)
+        and stand_for(transitions, candidates, choice.stand_ins, taken)
+    }
   } by {
     if result_at(choices.nodes, top, answers) is some(choice) {
-      order_is_ignored(transitions, turns, candidates, answers, choice.taken)
+      all_turns_decide(transitions, turns, candidates, answers, choice)
     }
   }
 
   var decision = diagram.new<List<Size>>()
-  decision_top = decision.add_changed(choices, top, choice => choice.taken)
+  decision_top = decision.add_changed(choices, top, choice => choice.stand_ins)
   decision.into_diagram(decision_top)
 }
 
 // The decision so far, as the enabled transitions are offered one by one in `in_turn`'s order.
+// Each different one is a leaf of a diagram, so it mustn't keep what can't matter any more.
 data Choice {
-  taken: List<Size> = [],
+  stand_ins: List<Size> = [],
   // States with a lower number than this can't react any more. Any of them that's still to be
   // offered has had an enabled transition already, either of its own or inside it.
   silenced_below: Size = 0,
+  took_latest: Bool = false,  // Whether the transition that has just had its turn is taken.
+}
+
+// A transition with a target stands for itself. For one without, the first with the same actions
+// will do, and it needs no stand-in if it has no actions either.
+fn stand_in_for(
+  transitions: [Transition],
+  candidate: Size,
+  edit by_actions: Map<List<Size>, Size>,
+) -> Size? {
+  Transition { route, actions, .. } = transitions[candidate]
+  if route is not none { return candidate }
+  if actions.is_empty() { return none }
+  by_actions.get_or_insert(actions, candidate)
 }
 
 // Inner states come before the states around them, and earlier regions before later ones. One
@@ -162,18 +234,23 @@ fn in_turn(transitions: [Transition], candidates: [Size]) -> List<Size> {
   })
 }
 
-fn Choice.offered(self, transitions: [Transition], enabled: Size) -> Choice {
+// The choice after the turn of a transition that isn't enabled, or whose state is silenced.
+fn Choice.passed(self) -> Choice { Choice { ..self, took_latest: false } }
+
+fn Choice.offered(self, transitions: [Transition], enabled: Size, stand_in: Size?) -> Choice {
   // These let `decide`'s proof see that the call returns. A list has room for 2^48 items.
-  require enabled < transitions.size and @taken.size < 1 << 48
-  require every earlier in @taken { earlier < transitions.size }
-  claim is_offered(transitions, enabled, self, result)
+  require enabled < transitions.size and @stand_ins.size < 1 << 48
+  require every earlier in @stand_ins { earlier < transitions.size }
+  claim is_offered(transitions, enabled, stand_in, self, result)
 
   offered = transitions[enabled]
-  if offered.source.first < @silenced_below { return self }
+  var after = @passed()
+  if offered.source.first < @silenced_below { return after }
 
   // Even if it loses a clash, an enabled transition keeps its parents from reacting.
-  var after = Choice { ..self, silenced_below: offered.source.first + 1 }
-  if not @taken.any(earlier => clash(transitions[earlier], offered)) { after.taken.push(enabled) }
+  after.silenced_below = offered.source.first + 1
+  after.took_latest = not @stand_ins.any(earlier => clash(transitions[earlier], offered))
+  if after.took_latest and stand_in is some(number) { after.stand_ins.push(number) }
   after
 }
 

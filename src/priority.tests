@@ -1,19 +1,20 @@
 import ./parse
 
-// Each transition has a guard that names it.
+// Each transition has a guard that names it. Those with no target have actions of their own, so
+// that each is its own stand-in.
 const regions = `
   chart c {
-    on e [top]
+    on e [top] / top
     parallel P {
       on e [p] -> Q
       state A {
-        state A1 { on e [a1] -> A2; on e [a1_stays]; on e [a1_leaves] -> Q }
-        on e [a]
+        state A1 { on e [a1] -> A2; on e [a1_stays] / a1_stays; on e [a1_leaves] -> Q }
+        on e [a] / a
         state A2
       }
       state B {
-        on e [b]
-        state B1 { on e [b1] -> B1; on e [b1_stays]; on e [b1_leaves] -> Q }
+        on e [b] / b
+        state B1 { on e [b1] -> B1; on e [b1_stays] / b1_stays; on e [b1_leaves] -> Q }
       }
     }
     state Q
@@ -23,7 +24,8 @@ const regions = `
 fn taken_of(enabled: Str) -> Text {
   source = parse.parse(regions)
   candidates = List.filled_by(source.transitions.size, number => Size(number))
-  decision = decide(source.transitions, candidates)
+  var is_taken = List.filled(candidates.size, false)
+  decision = decide(source.transitions, candidates, edit is_taken)
   var at = decision.top
   loop {
     match decision.nodes[at] {

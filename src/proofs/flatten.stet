@@ -35,15 +35,10 @@ spec fn are_candidates(source: Chart, active: [Size], event: Int, candidates: [S
     }
 }
 
-spec fn is_decided(source: Chart, candidates: [Size], decision: Decision) -> Bool {
-  every answers: Answers {
-    result_at(decision.nodes, decision.top, answers) is some(taken)
-      and priority.is_right_choice(source.transitions, candidates, answers, taken)
-  }
-}
-
 spec fn are_decided(source: Chart, decisions: Map<List<Size>, Decision>) -> Bool {
-  every candidates, decision in decisions { is_decided(source, candidates, decision) }
+  every candidates, decision in decisions {
+    priority.is_decided(source.transitions, candidates, decision)
+  }
 }
 
 spec fn is_sound(search: Search) -> Bool {
@@ -129,6 +124,36 @@ proof fn choice_is_reaction(
   unfold is_reaction(source, from, event, answers, actions, next)
 }
 
+proof fn stand_ins_react(
+  source: Chart,
+  from: Combination,
+  event: Int,
+  candidates: [Size],
+  answers: Answers,
+  stand_ins: [Size],
+  actions: [Size],
+  next: Combination,
+) {
+  require are_candidates(source, from.active, event, candidates)
+  require any taken: List<Size> {
+    priority.is_right_choice(source.transitions, candidates, answers, taken)
+      and priority.stand_for(source.transitions, candidates, stand_ins, taken)
+  }
+
+  require actions == step.actions_of(source, from, stand_ins)
+    and step.leads_to(source, from, stand_ins, next)
+  claim is_reaction(source, from, event, answers, actions, next)
+
+  prove every taken: List<Size> {
+    if priority.is_right_choice(source.transitions, candidates, answers, taken)
+        and priority.stand_for(source.transitions, candidates, stand_ins, taken) {
+      is_reaction(source, from, event, answers, actions, next)
+    }
+  } by {
+    choice_is_reaction(source, from, event, candidates, answers, taken, actions, next)
+  }
+}
+
 proof fn nothing_happens(source: Chart, search: Search, state: Size, event: Int, ignored: Size) {
   require is_sound(search)
     and state < search.combinations.items.size
@@ -159,7 +184,8 @@ proof fn decision_is_followed(
 ) {
   require state < search.combinations.items.size and top < search.diagrams.nodes.size
   require are_candidates(source, search.combinations.items[state].active, event, candidates)
-  require is_decided(source, candidates, decision) and outcomes.size == decision.nodes.size
+  require priority.is_decided(source.transitions, candidates, decision)
+    and outcomes.size == decision.nodes.size
   require every at, node in decision.nodes {
     is_outcome(source, search, search.combinations.items[state], node, outcomes[at])
   }
@@ -189,19 +215,19 @@ proof fn decision_is_followed(
         )
     } by {
       leaf = diagram.leaf_at(decision.nodes, decision.top, answers)
-      if result_at(decision.nodes, decision.top, answers) is some(taken) {
-        prove step.can_take(source, from, taken)
+      if result_at(decision.nodes, decision.top, answers) is some(stand_ins) {
+        prove step.can_take(source, from, stand_ins)
 
         // The leaf that these answers lead to holds the step for what's taken.
         prove is_outcome(source, search, from, decision.nodes[leaf], outcomes[leaf])
         if outcomes[leaf] is some(made) {
-          choice_is_reaction(
+          stand_ins_react(
             source,
             from,
             event,
             candidates,
             answers,
-            taken,
+            stand_ins,
             sequences[made.sequence],
             combinations[made.next],
           )

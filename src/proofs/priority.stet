@@ -8,64 +8,212 @@ spec fn may_precede(transitions: [Transition], one: Size, other: Size) -> Bool {
     and not outranks(transitions, other, one)
 }
 
+spec fn are_in_turn(transitions: [Transition], turns: [Size]) -> Bool {
+  (every number in turns { number < transitions.size }) and every later in 0..turns.size {
+    every earlier in 0..later { may_precede(transitions, turns[earlier], turns[later]) }
+  }
+}
+
+spec fn are_by_actions(
+  transitions: [Transition],
+  turns: [Size],
+  by_actions: Map<List<Size>, Size>,
+) -> Bool {
+  every actions, number in by_actions {
+    number < transitions.size
+      and turns.has(number)
+      and transitions[number].route is none
+      and transitions[number].actions == actions
+  }
+}
+
+spec fn is_stand_in(transitions: [Transition], turns: [Size], stand_in: Size?, of: Size) -> Bool {
+  of < transitions.size
+    and if stand_in is some(number) {
+      number < transitions.size
+        and turns.has(number)
+        and transitions[number].actions == transitions[of].actions
+        and transitions[number].route == transitions[of].route
+        and (number == of or transitions[of].route is none)
+    } else {
+      transitions[of].route is none and transitions[of].actions.is_empty()
+    }
+}
+
 spec fn is_offered(
   transitions: [Transition],
   enabled: Size,
+  stand_in: Size?,
   before: Choice,
   after: Choice,
 ) -> Bool {
   enabled < transitions.size
     and if transitions[enabled].source.first < before.silenced_below {
-      after == before
+      after.stand_ins == before.stand_ins and after.silenced_below == before.silenced_below
     } else {
       after.silenced_below == transitions[enabled].source.first + 1
-        and if any winner in before.taken { do_clash(transitions, winner, enabled) } {
-          after.taken == before.taken
-        } else {
-          after.taken == before.taken + [enabled]
-        }
+        and if stand_in is some(number)
+            and not any winner in before.stand_ins { do_clash(transitions, winner, enabled) } {
+              after.stand_ins == before.stand_ins + [number]
+            } else {
+              after.stand_ins == before.stand_ins
+            }
     }
 }
 
-// The choice is right for the transitions that have had their turn, and silences just the states
-// up to the last that had an enabled one.
+// Whether a transition comes too late, since one that has had its turn is enabled and outranks it.
+spec fn is_silenced(transitions: [Transition], done: [Size], answers: Answers, late: Size) -> Bool {
+  late < transitions.size and any number in done {
+    is_enabled(transitions, answers, number)
+      and transitions[late].source.first <= transitions[number].source.first
+  }
+}
+
+// `taken` is right for the first `count` turns, and the stand-ins have just its ones with targets.
+spec fn is_taken_so_far(
+  transitions: [Transition],
+  turns: [Size],
+  count: Int,
+  answers: Answers,
+  stand_ins: [Size],
+  taken: [Size],
+) -> Bool {
+  0 <= count <= turns.size
+    and is_right_choice(transitions, turns[..count], answers, taken)
+    and stand_for(transitions, turns, stand_ins, taken)
+    and taken.size <= count
+    and every number in 0..transitions.size {
+      if transitions[number].route is not none { stand_ins.has(number) == taken.has(number) }
+    }
+}
+
+// The choice stands for what's right after `count` turns, and silences just the right ones of those
+// still to come.
 spec fn is_right_so_far(
   transitions: [Transition],
-  done: [Size],
+  turns: [Size],
+  count: Int,
   answers: Answers,
   choice: Choice,
 ) -> Bool {
-  is_right_choice(transitions, done, answers, choice.taken)
-    and choice.taken.size <= done.size
-    and (choice.silenced_below == 0 or choice.taken.size > 0)
-    and (every number in done {
-      if is_enabled(transitions, answers, number) {
-        transitions[number].source.first < choice.silenced_below
-      }
+  0 <= count <= turns.size
+    and choice.stand_ins.size <= count
+    and (every number in choice.stand_ins { number < transitions.size })
+    and (any taken: List<Size> {
+      is_taken_so_far(transitions, turns, count, answers, choice.stand_ins, taken)
     })
-    and (choice.silenced_below == 0 or any number in done {
-      is_enabled(transitions, answers, number)
-        and transitions[number].source.first + 1 == choice.silenced_below
-    })
+    and every later in count..turns.size {
+      turns[later] < transitions.size
+        and (transitions[turns[later]].source.first < choice.silenced_below)
+          == is_silenced(transitions, turns[..count], answers, turns[later])
+    }
 }
 
-proof fn one_more_turn(
+spec fn is_added(
   transitions: [Transition],
   done: [Size],
   next: Size,
   answers: Answers,
+  taken: [Size],
+) -> Bool {
+  is_enabled(transitions, answers, next)
+    and not is_silenced(transitions, done, answers, next)
+    and not any winner in taken { do_clash(transitions, winner, next) }
+}
+
+proof fn choice_stays_right(
+  transitions: [Transition],
+  done: [Size],
+  next: Size,
+  answers: Answers,
+  taken: [Size],
+) {
+  require is_right_choice(transitions, done, answers, taken)
+  require every number in done { may_precede(transitions, number, next) }
+  claim if is_added(transitions, done, next, answers, taken) {
+    is_right_choice(transitions, done + [next], answers, taken + [next])
+  } else {
+    is_right_choice(transitions, done + [next], answers, taken)
+  }
+}
+
+proof fn one_more_stand_in(
+  transitions: [Transition],
+  turns: [Size],
+  before: [Size],
+  taken: [Size],
+  stand_in: Size?,
+  next: Size,
+  after: [Size],
+) {
+  require stand_for(transitions, turns, before, taken)
+  require is_stand_in(transitions, turns, stand_in, next)
+  require not any winner in before { do_clash(transitions, winner, next) }
+  require if stand_in is some(number) { after == before + [number] } else { after == before }
+  claim stand_for(transitions, turns, after, taken + [next])
+}
+
+proof fn one_more_turn(
+  transitions: [Transition],
+  turns: List<Size>,
+  at: Size,
+  stand_in: Size?,
+  answers: Answers,
   before: Choice,
   after: Choice,
 ) {
-  require is_right_so_far(transitions, done, answers, before)
-  require every number in done { may_precede(transitions, number, next) }
-  require if is_enabled(transitions, answers, next) {
-    is_offered(transitions, next, before, after)
+  require at < turns.size and are_in_turn(transitions, turns)
+  require is_stand_in(transitions, turns, stand_in, turns[at])
+  require is_right_so_far(transitions, turns, at, answers, before)
+  require if is_enabled(transitions, answers, turns[at]) {
+    is_offered(transitions, turns[at], stand_in, before, after)
   } else {
-    after == before
+    after.stand_ins == before.stand_ins and after.silenced_below == before.silenced_below
   }
 
-  claim is_right_so_far(transitions, done + [next], answers, after)
+  claim is_right_so_far(transitions, turns, at + 1, answers, after)
+
+  prove turns[..at + 1] == turns[..at] + [turns[at]]
+  prove every taken: List<Size> {
+    if is_taken_so_far(transitions, turns, at, answers, before.stand_ins, taken) {
+      any more: List<Size> {
+        is_taken_so_far(transitions, turns, at + 1, answers, after.stand_ins, more)
+      }
+    }
+  } by {
+    choice_stays_right(transitions, turns[..at], turns[at], answers, taken)
+    if is_added(transitions, turns[..at], turns[at], answers, taken) {
+      more: List<Size> = taken + [turns[at]]
+      one_more_stand_in(
+        transitions,
+        turns,
+        before.stand_ins,
+        taken,
+        stand_in,
+        turns[at],
+        after.stand_ins,
+      )
+      prove is_taken_so_far(transitions, turns, at + 1, answers, after.stand_ins, more)
+    } else {
+      prove after.stand_ins == before.stand_ins
+      prove is_taken_so_far(transitions, turns, at + 1, answers, after.stand_ins, taken)
+    }
+  }
+}
+
+proof fn all_turns_decide(
+  transitions: [Transition],
+  turns: [Size],
+  candidates: [Size],
+  answers: Answers,
+  choice: Choice,
+) {
+  require is_permutation(turns, candidates)
+  require is_right_so_far(transitions, turns, turns.size, answers, choice)
+  claim any taken: List<Size> {
+    is_right_choice(transitions, candidates, answers, taken)
+      and stand_for(transitions, candidates, choice.stand_ins, taken)
+  }
 }
 
 pub proof fn order_is_ignored(
