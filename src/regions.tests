@@ -6,10 +6,10 @@ import ./generate { Output }
 import ./model
 import ./parse
 
-// The time is far more than any of them needs, so that a busy machine passes too.
+// A test measures the time in steps, so it's the same on any machine.
 fn generated(text: Str) -> Output {
   tasks.isolated(
-    limits: tasks.Limits { cpu: :total(10s), memory: 300_000_000 },
+    limits: tasks.Limits { cpu: :total(2s), memory: 300_000_000 },
     () => generate.generate(text, :code_and_table),
   )
 }
@@ -59,4 +59,19 @@ fn expect_cheap_and_right(expected: model.Model) {
 
 test "regions that do nothing or the same thing are cheap, however they're nested and guarded" {
   expect_cheap_and_right(model.wide_model(each(0..12), regions: 40))
+}
+
+test "192 cells that can each trip the pack give the code of one plain state" {
+  also = each("", " and fitted#")
+  cell = "on sample [high#{also}] -> Fault / log_high#; on sample [low#{also}] -> Fault / log_low#"
+  fault = "state Fault \{ entry cut_off }"
+  cells = generated(
+    "chart pack \{ parallel Run \{ {numbered(192, "state Cell# \{ {cell} }")} }; {fault} }"
+  )
+  plain = generated("chart pack \{ state Run \{ {numbered(192, cell)} }; {fault} }")
+  expect cells.text.cut_text("#include").1 == plain.text.cut_text("#include").1
+  expect cells.warnings.is_empty()
+
+  paths = List.filled_by(192, number => "Run.Cell{number} ({number + 1})").join(", ")
+  expect cells.text.lines()[3..6] == ["//     0  {paths}", "//     1  Fault (192)", ""]
 }
