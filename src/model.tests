@@ -143,8 +143,9 @@ fn Author.add_own_rule(edit self, from: Int, to: Int?, actions: [Text]) {
 }
 
 // A parallel state with many regions, each one to three states deep, and any of whose states may
-// guard `e`. Such a transition does nothing, or else runs the same actions as all the others.
-pub fn wide_model(seed: Int, regions: Int) -> Model {
+// guard `e`. Such a transition may do nothing. The others either all run the same actions, or all
+// leave the parallel state with actions of their own.
+pub fn wide_model(seed: Int, regions: Int, do_leave: Bool) -> Model {
   var author = Author { rng: random.new(seed), is_loud: false, has_history: false }
   top = author.add_plain_mode(none)
   (on, off) = (author.add_plain_mode(top), author.add_plain_mode(top))
@@ -159,6 +160,8 @@ pub fn wide_model(seed: Int, regions: Int) -> Model {
       for _ in 0..author.rng.below(3) {
         if author.rng.below(3) == 0 {
           author.add_own_rule(from, none, [])
+        } else if do_leave {
+          author.add_own_rule(from, off, ["log{from}"])
         } else {
           author.add_own_rule(from, none, shared)
         }

@@ -58,7 +58,7 @@ fn expect_cheap_and_right(expected: model.Model) {
 }
 
 test "regions that do nothing or the same thing are cheap, however they're nested and guarded" {
-  expect_cheap_and_right(model.wide_model(each(0..12), regions: 40))
+  expect_cheap_and_right(model.wide_model(each(0..12), regions: 40, do_leave: false))
 }
 
 test "192 cells that can each trip the pack give the code of one plain state" {
@@ -74,4 +74,8 @@ test "192 cells that can each trip the pack give the code of one plain state" {
 
   paths = List.filled_by(192, number => "Run.Cell{number} ({number + 1})").join(", ")
   expect cells.text.lines()[3..6] == ["//     0  {paths}", "//     1  Fault (192)", ""]
+}
+
+test "regions of which only the earliest can leave are cheap, however they're nested and guarded" {
+  expect_cheap_and_right(model.wide_model(each(0..6), regions: 192, do_leave: true))
 }
