@@ -128,6 +128,17 @@ pub spec fn stand_for(
       == taken.flat_map(number => transitions.get(number)?.actions else [])
 }
 
+// A state that begins inside another ends there too, as in any chart.
+pub spec fn are_nested(transitions: [Transition]) -> Bool {
+  every outer in transitions {
+    every inner in transitions {
+      if outer.source.first < inner.source.first < outer.source.end {
+        inner.source.end <= outer.source.end
+      }
+    }
+  }
+}
+
 // Stand-ins for the transitions that are taken, for each answer of the guards. If it listed those
 // themselves, every region that reacts would double its size, even if they all did the same thing.
 pub type Decision = Diagram<List<Size>>
@@ -147,11 +158,13 @@ pub fn decide(
   candidates: [Size],
   edit is_taken: List<Bool>,
 ) -> Decision {
+  proved require are_nested(transitions)
   claim is_decided(transitions, candidates, result)
 
   var choices = diagram.new<Choice>(), by_actions = Map<List<Size>, Size>()
   var top = choices.leaf(Choice {})
   turns = in_turn(transitions, candidates)
+  limits = silence_limits(transitions, turns)
   for at, candidate in turns {
     invariant are_by_actions(transitions, turns, by_actions)
     invariant every answers: Answers {
@@ -160,10 +173,14 @@ pub fn decide(
     }
 
     stand_in = stand_in_for(transitions, candidate, edit by_actions)
+    limit = limits[at]
     var next = diagram.new<Choice>()
-    if_enabled =
-      next.add_changed(choices, top, choice => choice.offered(transitions, candidate, stand_in))
-    if_disabled = next.add_changed(choices, top, choice => choice.passed())
+    if_enabled = next.add_changed(
+      choices,
+      top,
+      choice => choice.offered(transitions, candidate, stand_in, limit),
+    )
+    if_disabled = next.add_changed(choices, top, choice => choice.passed(limit))
     next_top = next.when(transitions[candidate].condition, if_enabled, if_disabled)
     prove every answers: Answers {
       result_at(next.nodes, next_top, answers) is some(choice)
@@ -171,7 +188,7 @@ pub fn decide(
     } by {
       if result_at(choices.nodes, top, answers) is some(before)
           and result_at(next.nodes, next_top, answers) is some(after) {
-        one_more_turn(transitions, turns, at, stand_in, answers, before, after)
+        one_more_turn(transitions, turns, at, stand_in, limit, answers, before, after)
       }
     }
 
@@ -234,21 +251,64 @@ fn in_turn(transitions: [Transition], candidates: [Size]) -> List<Size> {
   })
 }
 
-// The choice after the turn of a transition that isn't enabled, or whose state is silenced.
-fn Choice.passed(self) -> Choice { Choice { ..self, took_latest: false } }
+// For each turn, the most that `silenced_below` needs to be after it. That's enough to silence its
+// own state or the innermost one around it, whichever is the first to have another turn. Any more
+// would tell choices apart by which of the finished regions was the last to be enabled.
+fn silence_limits(transitions: [Transition], turns: [Size]) -> List<Size> {
+  proved require are_nested(transitions) and are_in_turn(transitions, turns)
+  claim result.size == turns.size
+  claim every at, limit in result { is_high_enough(transitions, turns, at, limit) }
 
-fn Choice.offered(self, transitions: [Transition], enabled: Size, stand_in: Size?) -> Choice {
+  var limits = List<Size>.filled(turns.size, 0), around = List<Size>()
+  for at, candidate in reverse turns {
+    invariant limits.size == turns.size
+    invariant every done in at..turns.size {
+      is_high_enough(transitions, turns, done, limits[done])
+    }
+
+    invariant if at == turns.size {
+      around.is_empty()
+    } else {
+      are_around(transitions, turns, at, transitions[turns[at]].source.end, around)
+    }
+
+    source = transitions[candidate].source
+    while around.last() is some(state) and state >= source.end {
+      invariant are_around(transitions, turns, at + 1, source.end, around)
+
+      _ = around.pop()
+    }
+
+    if around.last() is some(innermost) { limits[at] = innermost + 1 }
+    around.push(source.first)
+  }
+
+  limits
+}
+
+// The choice after the turn of a transition that isn't enabled, or whose state is silenced.
+fn Choice.passed(self, limit: Size) -> Choice {
+  Choice { stand_ins: @stand_ins, silenced_below: min(@silenced_below, limit) }
+}
+
+fn Choice.offered(
+  self,
+  transitions: [Transition],
+  enabled: Size,
+  stand_in: Size?,
+  limit: Size,
+) -> Choice {
   // These let `decide`'s proof see that the call returns. A list has room for 2^48 items.
   require enabled < transitions.size and @stand_ins.size < 1 << 48
   require every earlier in @stand_ins { earlier < transitions.size }
-  claim is_offered(transitions, enabled, stand_in, self, result)
+  claim is_offered(transitions, enabled, stand_in, limit, self, result)
 
   offered = transitions[enabled]
-  var after = @passed()
+  var after = @passed(limit)
   if offered.source.first < @silenced_below { return after }
 
   // Even if it loses a clash, an enabled transition keeps its parents from reacting.
-  after.silenced_below = offered.source.first + 1
+  after.silenced_below = min(offered.source.first + 1, limit)
   after.took_latest = not @stand_ins.any(earlier => clash(transitions[earlier], offered))
   if after.took_latest and stand_in is some(number) { after.stand_ins.push(number) }
   after

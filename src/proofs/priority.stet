@@ -14,6 +14,39 @@ spec fn are_in_turn(transitions: [Transition], turns: [Size]) -> Bool {
   }
 }
 
+// The limit is above every state that has a later turn, unless that lies after this turn's state.
+spec fn is_high_enough(transitions: [Transition], turns: [Size], at: Int, limit: Int) -> Bool {
+  0 <= at < turns.size and turns[at] < transitions.size and every later in at + 1..turns.size {
+    turns[later] < transitions.size
+      and if transitions[turns[later]].source.first < transitions[turns[at]].source.end {
+        transitions[turns[later]].source.first < limit
+      }
+  }
+}
+
+// `around` is sorted, and has only states of the turns from `first` on, with all those below `end`.
+spec fn are_around(
+  transitions: [Transition],
+  turns: [Size],
+  first: Int,
+  end: Int,
+  around: [Size],
+) -> Bool {
+  0 <= first <= turns.size
+    and (every number in turns { number < transitions.size })
+    and (every later in 0..around.size {
+      every earlier in 0..later { around[earlier] <= around[later] }
+    })
+    and (every state in around {
+      any at in first..turns.size { transitions[turns[at]].source.first == state }
+    })
+    and every at in first..turns.size {
+      if transitions[turns[at]].source.first < end {
+        around.has(transitions[turns[at]].source.first)
+      }
+    }
+}
+
 spec fn are_by_actions(
   transitions: [Transition],
   turns: [Size],
@@ -44,14 +77,16 @@ spec fn is_offered(
   transitions: [Transition],
   enabled: Size,
   stand_in: Size?,
+  limit: Size,
   before: Choice,
   after: Choice,
 ) -> Bool {
   enabled < transitions.size
     and if transitions[enabled].source.first < before.silenced_below {
-      after.stand_ins == before.stand_ins and after.silenced_below == before.silenced_below
+      after.stand_ins == before.stand_ins
+        and after.silenced_below == min(before.silenced_below, limit)
     } else {
-      after.silenced_below == transitions[enabled].source.first + 1
+      after.silenced_below == min(transitions[enabled].source.first + 1, limit)
         and if stand_in is some(number)
             and not any winner in before.stand_ins { do_clash(transitions, winner, enabled) } {
               after.stand_ins == before.stand_ins + [number]
@@ -158,17 +193,20 @@ proof fn one_more_turn(
   turns: List<Size>,
   at: Size,
   stand_in: Size?,
+  limit: Size,
   answers: Answers,
   before: Choice,
   after: Choice,
 ) {
   require at < turns.size and are_in_turn(transitions, turns)
   require is_stand_in(transitions, turns, stand_in, turns[at])
+  require is_high_enough(transitions, turns, at, limit)
   require is_right_so_far(transitions, turns, at, answers, before)
   require if is_enabled(transitions, answers, turns[at]) {
-    is_offered(transitions, turns[at], stand_in, before, after)
+    is_offered(transitions, turns[at], stand_in, limit, before, after)
   } else {
-    after.stand_ins == before.stand_ins and after.silenced_below == before.silenced_below
+    after.stand_ins == before.stand_ins
+      and after.silenced_below == min(before.silenced_below, limit)
   }
 
   claim is_right_so_far(transitions, turns, at + 1, answers, after)
