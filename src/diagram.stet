@@ -61,6 +61,14 @@ pub spec fn extends<T: Key + Copy>(after: [Node<T>], before: [Node<T>]) -> Bool 
 
 pub fn new<T: Key + Copy>() -> Diagrams<T> { Diagrams { nodes: [], numbers: Map() } }
 
+// An empty store that won't have to grow until it's as large as this one.
+pub fn Diagrams.empty_like(self) -> Diagrams<T> {
+  var store = new<T>()
+  store.nodes.reserve(@nodes.size)
+  store.numbers.reserve(@nodes.size)
+  store
+}
+
 fn Diagrams.add(edit self, take node: Node<T>) -> Size {
   proved require if node is :test(test) {
     test.yes != test.no

@@ -193,11 +193,9 @@ fn Parser.is_next_item_under(edit self, start: Size) -> Bool {
     while @eat(";") {}
   }
 
-  if inner.is_empty() or not @is_at_item() { return false }
-
   before = @input.text_since(0)[..start]
   last = before.bytes.find_last_where(byte => not blanks.has(byte)) else return false
-  before[last] == '\n' and is_deeper(inner, before[last + 1..])
+  before[last] == '\n' and is_deeper(inner, before[last + 1..]) and @is_at_item()
 }
 
 // Only spaces and tabs count, and neither stands for the other.

@@ -174,14 +174,20 @@ pub fn decide(
 
     stand_in = stand_in_for(transitions, candidate, edit by_actions)
     limit = limits[at]
-    var next = diagram.new<Choice>()
+    var next = choices.empty_like()
     if_enabled = next.add_changed(
       choices,
       top,
       choice => choice.offered(transitions, candidate, stand_in, limit),
     )
-    if_disabled = next.add_changed(choices, top, choice => choice.passed(limit))
-    next_top = next.when(transitions[candidate].condition, if_enabled, if_disabled)
+    condition = transitions[candidate].condition
+    next_top = if condition is :all(parts) and parts.is_empty() {
+      if_enabled
+    } else {
+      if_disabled = next.add_changed(choices, top, choice => choice.passed(limit))
+      next.when(condition, if_enabled, if_disabled)
+    }
+
     prove every answers: Answers {
       result_at(next.nodes, next_top, answers) is some(choice)
         and is_right_so_far(transitions, turns, at + 1, answers, choice)
