@@ -193,10 +193,13 @@ A small chart can give a great deal of code, with no warning:
   which its target is inactive.
 - **Regions that guard the same event multiply its code,** since every mix of their actions is
   written out. Ten two-state regions, each with a guard of its own on `tick`, give 230 MB of C.
-  Regions are cheap if their transitions have no target, and either no actions or the same ones.
 - **Guards that belong together should first appear together.** If `[on1 or on2 or ...]` comes before
   `[on1 and hot1 or on2 and hot2 or ...]`, each pair doubles the code, and 20 pairs give 220 MB. With
   the paired condition written first, it's 3 KB.
+
+Regions that guard the same event are cheap if their transitions have no target and either no actions
+or all the same ones, or if they clash so that only the earliest is taken. Otherwise each region may
+double the time and memory even where the code stays small, as when each goes back to its own state.
 
 The only limits are memory, and the stack for a condition that's nested more than 100,000 deep.
 
@@ -210,7 +213,8 @@ stops with an internal error.
 **Proved:**
 - **Priority** (src/priority.stet). An active state takes its first enabled transition, and no other.
   It takes none if a state inside it has an enabled one, or if its own would exit a state that an
-  earlier region's already exits. An event isn't lost while a transition is enabled for it.
+  earlier region's already exits. An event isn't lost while a transition is enabled for it. Where one
+  transition stands in for another to save time, the targets and actions are just the same.
 - **Exits and entries** (src/chart.stet, src/step.stet). A transition exits and enters just the
   states that the rules above name, once each, and never the chart itself. Exits run from the inside
   out, then the transitions' actions, and then entries from the outside in. Every target ends up
@@ -241,9 +245,13 @@ stops with an internal error.
   events and answers.
 
 **Only tested:**
-- Reading the chart, finding its targets, and noticing its mistakes and their lines.
+- Reading the chart, finding its targets, and noticing its mistakes and their lines. That includes
+  the two slips.
 - That a good chart passes both checks, and that all the states that can be merged are.
 - That the table has no row for a combination that can't be reached, and the warnings.
+- The order in which combinations are found, which gives the state numbers.
+- That the regions which are called cheap above take under two seconds and 300 MB, for 40 that stay
+  and 192 that leave.
 - Wording what's remembered as clauses, and that no two rows read the same.
 - Printing the table and the C: the names, the labels, the `switch`, the start function, the
   tags' functions, their cases' order and the state's type. So too that the statements mean to a C
