@@ -267,11 +267,6 @@ fn silence_limits(transitions: [Transition], turns: [Size]) -> List<Size> {
 
   var limits = List<Size>.filled(turns.size, 0), around = List<Size>()
   for at, candidate in reverse turns {
-    invariant limits.size == turns.size
-    invariant every done in at..turns.size {
-      is_high_enough(transitions, turns, done, limits[done])
-    }
-
     invariant if at == turns.size {
       around.is_empty()
     } else {

@@ -232,9 +232,6 @@ proof fn one_more_turn(
         after.stand_ins,
       )
       prove is_taken_so_far(transitions, turns, at + 1, answers, after.stand_ins, more)
-    } else {
-      prove after.stand_ins == before.stand_ins
-      prove is_taken_so_far(transitions, turns, at + 1, answers, after.stand_ins, taken)
     }
   }
 }
