@@ -14,8 +14,8 @@ Build it with `stet release -o out/flatchart`. Then:
 A chart named `-` is read from standard input, and without `-o` the output is printed. The exit code
 is 1 for a mistake in the chart, 2 for a wrong command line or a chart that can't be read, and 3 if
 the output can't be written. A state that's never entered, or a transition that's never taken, gets
-a warning. `-o` refuses to replace the chart, but can't recognize one that another program changed on
-its way through a pipe.
+a warning. `-o` replaces its file whole or not at all. It refuses to replace the chart, but can't
+recognize one that another program changed on its way through a pipe.
 
 ## Charts
 
@@ -70,8 +70,11 @@ mistake. A slip outside these rules isn't noticed.
 
 It's a mistake, on the state's line, if a state without braces begins its line, and the next item, of
 any kind, begins a later line with that same indentation and more. Spaces and tabs are compared as
-they're written. Blank lines, comments and a `;` between them make no difference. A closing brace
-isn't an item. Indentation means nothing anywhere else.
+they're written. Blank lines, comments and a `;` between them make no difference. So an item with only
+a `;` before it still begins its line, and its indentation is what comes before the `;`. The state
+itself doesn't begin its line if a `;` stands before it. A closing brace isn't an item, and the rule
+doesn't look past one, so a state that's the last in its parent has no next item. Indentation means
+nothing anywhere else.
 
 **A comma left before `history`,** which would make it a name and leave the state with no history:
 
@@ -178,8 +181,8 @@ nothing, and has no clause. Rows that behave identically share a number, whateve
 You define `bool lamp_if_GUARD(void)` and `void lamp_do_ACTION(void)`. Call `lamp_start()` once, and
 then `lamp_on_EVENT()` for each event.
 - A guard is asked at most once for an event, and before any action runs. Guards are asked in the
-  order in which they first appear in the chart, so each must be safe to ask at any time, and have
-  no side effects.
+  order in which they first appear in the chart, even where another order would give far less code.
+  So each must be safe to ask at any time, and have no side effects.
 - One event must finish before the next starts, so queue any that come from an action or an interrupt.
 
 A small chart can give a great deal of code, with no warning:
