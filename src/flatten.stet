@@ -4,7 +4,7 @@ part proofs/flatten
 import ./chart { Answers, Chart }
 import ./diagram { Diagrams, Node, result_at }
 import ./machine { Machine, Outcome }
-import ./priority { Decision }
+import ./priority { Decided, Decision }
 import ./step { Combination }
 
 pub data Flattened {
@@ -274,7 +274,9 @@ fn Search.row_for(
     }
 
     if not decisions.has(candidates) {
-      decisions[candidates] = priority.decide(source.transitions, candidates, edit @is_taken)
+      Decided { decision, ever_taken } = priority.decide(source.transitions, candidates)
+      decisions[candidates] = decision
+      for number in ever_taken { @is_taken[number] = true }
     }
 
     spec before = self
@@ -290,7 +292,8 @@ fn Search.row_for(
   row
 }
 
-// Takes the step at each of a decision's leaves.
+// Takes the step at each of a decision's leaves. The stand-ins there make the same step as the
+// transitions that are really taken.
 fn Search.outcomes_of(
   edit self,
   source: Chart,

@@ -1,8 +1,11 @@
 // Decides which of an event's transitions are taken, for all answers of the guards at once.
+//
+// `taken` always means the transitions that the chart's rules choose. A decision doesn't list
+// those, but `stand_ins` for them, which have the same effect.
 part proofs/priority
 
 import ./chart { Answers, Transition, holds }
-import ./diagram { Diagram, result_at }
+import ./diagram { Diagram, Diagrams, result_at }
 
 // `taken` is what an event takes, if the active states have `candidates` for it.
 pub spec fn is_right_choice(
@@ -152,71 +155,88 @@ pub spec fn is_decided(transitions: [Transition], candidates: [Size], decision: 
   }
 }
 
-// Also marks in `is_taken` each candidate that's taken for some answers of the guards.
-pub fn decide(
-  transitions: [Transition],
-  candidates: [Size],
-  edit is_taken: List<Bool>,
-) -> Decision {
-  proved require are_nested(transitions)
-  claim is_decided(transitions, candidates, result)
+// `ever_taken` has each candidate that's taken for some answers of the guards. The decision can't
+// show that, since it only has their stand-ins.
+pub data Decided { decision: Decision, ever_taken: List<Size> }
 
-  var choices = diagram.new<Choice>(), by_actions = Map<List<Size>, Size>()
-  var top = choices.leaf(Choice {})
+pub fn decide(transitions: [Transition], candidates: [Size]) -> Decided {
+  proved require are_nested(transitions)
+  claim is_decided(transitions, candidates, result.decision)
+
   turns = in_turn(transitions, candidates)
   limits = silence_limits(transitions, turns)
+  var choices = Choices(), by_actions = Map<List<Size>, Size>(), ever_taken = List<Size>()
   for at, candidate in turns {
     invariant are_by_actions(transitions, turns, by_actions)
-    invariant every answers: Answers {
-      result_at(choices.nodes, top, answers) is some(choice)
-        and is_right_so_far(transitions, turns, at, answers, choice)
-    }
+    invariant are_right_so_far(transitions, turns, at, choices)
 
     stand_in = stand_in_for(transitions, candidate, edit by_actions)
-    limit = limits[at]
-    var next = choices.empty_like()
-    if_enabled = next.add_changed(
-      choices,
-      top,
-      choice => choice.offered(transitions, candidate, stand_in, limit),
-    )
-    condition = transitions[candidate].condition
-    next_top = if condition is :all(parts) and parts.is_empty() {
-      if_enabled
-    } else {
-      if_disabled = next.add_changed(choices, top, choice => choice.passed(limit))
-      next.when(condition, if_enabled, if_disabled)
-    }
-
-    prove every answers: Answers {
-      result_at(next.nodes, next_top, answers) is some(choice)
-        and is_right_so_far(transitions, turns, at + 1, answers, choice)
-    } by {
-      if result_at(choices.nodes, top, answers) is some(before)
-          and result_at(next.nodes, next_top, answers) is some(after) {
-        one_more_turn(transitions, turns, at, stand_in, limit, answers, before, after)
-      }
-    }
-
-    if next.can_give(next_top, choice => choice.took_latest) { is_taken[candidate] = true }
-    top = next_top
+    next = choices.after_turn(transitions, candidate, stand_in, limits[at])
+    proof choices_stay_right(transitions, turns, at, stand_in, limits[at], choices, next)
     choices = next
+    if choices.can_take_latest() { ever_taken.push(candidate) }
   }
 
-  prove every answers: Answers {
-    result_at(choices.nodes, top, answers) is some(choice) and any taken: List<Size> {
-      is_right_choice(transitions, candidates, answers, taken)
-        and stand_for(transitions, candidates, choice.stand_ins, taken)
-    }
-  } by {
-    if result_at(choices.nodes, top, answers) is some(choice) {
-      all_turns_decide(transitions, turns, candidates, answers, choice)
-    }
+  decision = choices.decision()
+  proof choices_decide(transitions, turns, candidates, choices, decision)
+  Decided { decision, ever_taken }
+}
+
+// The choice so far, for each answer of the guards.
+data Choices { store: Diagrams<Choice>, top: Size }
+
+// Before the first turn, nothing is chosen.
+fn Choices.new() -> Choices {
+  claim every answers: Answers { choice_at(result, answers) == Choice {} }
+
+  var store = diagram.new<Choice>()
+  top = store.leaf(Choice {})
+  Choices { store, top }
+}
+
+// Offers the candidate for those answers that enable it, and passes it over for the others.
+fn Choices.after_turn(
+  self,
+  transitions: [Transition],
+  candidate: Size,
+  stand_in: Size?,
+  limit: Size,
+) -> Choices {
+  proved require can_offer(transitions, candidate, self)
+  claim is_after_turn(transitions, candidate, stand_in, limit, self, result)
+
+  // Each turn gets a new store, which drops the nodes of earlier turns. It usually ends up about as
+  // large as the last one, so starting at that size saves the time of growing it.
+  var store = @store.empty_like()
+  if_enabled = store.add_changed(
+    @store,
+    @top,
+    choice => choice.offered(transitions, candidate, stand_in, limit),
+  )
+
+  // This only saves time. A transition with no guard is never disabled, so `when` would ignore the
+  // second copy.
+  condition = transitions[candidate].condition
+  if condition is :all(parts) and parts.is_empty() { return Choices { store, top: if_enabled } }
+
+  if_disabled = store.add_changed(@store, @top, choice => choice.passed(limit))
+  top = store.when(condition, if_enabled, if_disabled)
+  Choices { store, top }
+}
+
+// Whether some answers of the guards take the transition that has just had its turn.
+fn Choices.can_take_latest(self) -> Bool { @store.can_give(@top, choice => choice.took_latest) }
+
+// After the last turn, only the stand-ins matter.
+fn Choices.decision(self) -> Decision {
+  claim every answers: Answers {
+    choice_at(self, answers) is some(choice)
+      and result_at(result.nodes, result.top, answers) == some(choice.stand_ins)
   }
 
-  var decision = diagram.new<List<Size>>()
-  decision_top = decision.add_changed(choices, top, choice => choice.stand_ins)
-  decision.into_diagram(decision_top)
+  var store = diagram.new<List<Size>>()
+  top = store.add_changed(@store, @top, choice => choice.stand_ins)
+  store.into_diagram(top)
 }
 
 // The decision so far, as the enabled transitions are offered one by one in `in_turn`'s order.
@@ -226,7 +246,9 @@ data Choice {
   // States with a lower number than this can't react any more. Any of them that's still to be
   // offered has had an enabled transition already, either of its own or inside it.
   silenced_below: Size = 0,
-  took_latest: Bool = false,  // Whether the transition that has just had its turn is taken.
+  // Whether the transition that has just had its turn is taken. Only `can_take_latest` reads this,
+  // which would otherwise need a diagram of its own for every turn.
+  took_latest: Bool = false,
 }
 
 // A transition with a target stands for itself. For one without, the first with the same actions
@@ -299,7 +321,7 @@ fn Choice.offered(
   stand_in: Size?,
   limit: Size,
 ) -> Choice {
-  // These let `decide`'s proof see that the call returns. A list has room for 2^48 items.
+  // These let `after_turn`'s proof see that the call returns. A list has room for 2^48 items.
   require enabled < transitions.size and @stand_ins.size < 1 << 48
   require every earlier in @stand_ins { earlier < transitions.size }
   claim is_offered(transitions, enabled, stand_in, limit, self, result)

@@ -21,15 +21,14 @@ const regions = `
   }
   `
 
-fn taken_of(enabled: Str) -> Text {
+fn stand_ins_for(enabled: Str) -> Text {
   source = parse.parse(regions)
   candidates = List.filled_by(source.transitions.size, number => Size(number))
-  var is_taken = List.filled(candidates.size, false)
-  decision = decide(source.transitions, candidates, edit is_taken)
+  decision = decide(source.transitions, candidates).decision
   var at = decision.top
   loop {
     match decision.nodes[at] {
-      :leaf(taken) => return taken.map(number => source.guards[number]).join(" ")
+      :leaf(stand_ins) => return stand_ins.map(number => source.guards[number]).join(" ")
       :test(test) => at = if enabled.words().has(source.guards[test.guard]) {
         test.yes
       } else {
@@ -40,32 +39,46 @@ fn taken_of(enabled: Str) -> Text {
 }
 
 test "an inner state outranks every state around it" {
-  expect taken_of("") == ""
-  expect taken_of("top") == "top"
-  expect taken_of("top p") == "p"
-  expect taken_of("top p a a1") == "a1"
-  expect taken_of("top p b1_stays") == "b1_stays"
+  expect stand_ins_for("") == ""
+  expect stand_ins_for("top") == "top"
+  expect stand_ins_for("top p") == "p"
+  expect stand_ins_for("top p a a1") == "a1"
+  expect stand_ins_for("top p b1_stays") == "b1_stays"
 }
 
 test "a state takes the first of its enabled transitions" {
-  expect taken_of("a1 a1_stays a1_leaves") == "a1"
-  expect taken_of("a1_stays a1_leaves") == "a1_stays"
+  expect stand_ins_for("a1 a1_stays a1_leaves") == "a1"
+  expect stand_ins_for("a1_stays a1_leaves") == "a1_stays"
 }
 
 test "each region reacts for itself" {
-  expect taken_of("a1 b1") == "a1 b1"
-  expect taken_of("a1 b") == "a1 b"
-  expect taken_of("a b1") == "a b1"
+  expect stand_ins_for("a1 b1") == "a1 b1"
+  expect stand_ins_for("a1 b") == "a1 b"
+  expect stand_ins_for("a b1") == "a b1"
 }
 
 test "the earlier region wins a clash, and a transition with no target never clashes" {
-  expect taken_of("a1 b1_leaves") == "a1"
-  expect taken_of("a1_leaves b1") == "a1_leaves"
-  expect taken_of("a1_leaves b1_leaves") == "a1_leaves"
-  expect taken_of("a1_stays b1_leaves") == "a1_stays b1_leaves"
-  expect taken_of("a1_leaves b1_stays") == "a1_leaves b1_stays"
+  expect stand_ins_for("a1 b1_leaves") == "a1"
+  expect stand_ins_for("a1_leaves b1") == "a1_leaves"
+  expect stand_ins_for("a1_leaves b1_leaves") == "a1_leaves"
+  expect stand_ins_for("a1_stays b1_leaves") == "a1_stays b1_leaves"
+  expect stand_ins_for("a1_leaves b1_stays") == "a1_leaves b1_stays"
 }
 
 test "a transition that loses a clash still outranks its parent's" {
-  expect taken_of("a1 b b1_leaves") == "a1"
+  expect stand_ins_for("a1 b b1_leaves") == "a1"
+}
+
+test "the transitions that are ever taken are the real ones, and not their stand-ins" {
+  source = parse.parse(`
+    chart c {
+      parallel P {
+        state A { on e / beep; on e / hidden }
+        state B { on e [g] / beep }
+        state C { on e }
+      }
+    }
+    `)
+
+  expect decide(source.transitions, [0, 1, 2, 3]).ever_taken == [0, 2, 3]
 }

@@ -36,9 +36,9 @@ fn nested(transitions: Str) -> Chart {
   parse.parse(filled.replace("<A1>", "").replace("<A>", "").replace("<B2>", ""))
 }
 
-fn describe(source: Chart, taken: Step) -> Text {
-  actions = taken.actions.map(action => source.actions[action]).join(" ")
-  states = taken.next.active[1..].map(state => source.states[state].name).join(" ")
+fn describe(source: Chart, made: Step) -> Text {
+  actions = made.actions.map(action => source.actions[action]).join(" ")
+  states = made.next.active[1..].map(state => source.states[state].name).join(" ")
   "{actions} => {states}"
 }
 

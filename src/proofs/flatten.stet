@@ -76,12 +76,12 @@ spec fn is_outcome(
   node: Node<List<Size>>,
   outcome: Outcome?,
 ) -> Bool {
-  if node is :leaf(taken) and step.can_take(source, from, taken) {
+  if node is :leaf(stand_ins) and step.can_take(source, from, stand_ins) {
     outcome is some(made)
       and made.sequence < search.sequences.items.size
       and made.next < search.combinations.items.size
-      and search.sequences.items[made.sequence] == step.actions_of(source, from, taken)
-      and step.leads_to(source, from, taken, search.combinations.items[made.next])
+      and search.sequences.items[made.sequence] == step.actions_of(source, from, stand_ins)
+      and step.leads_to(source, from, stand_ins, search.combinations.items[made.next])
       and step.is_valid(source, search.combinations.items[made.next])
   }
 }
@@ -218,7 +218,7 @@ proof fn decision_is_followed(
       if result_at(decision.nodes, decision.top, answers) is some(stand_ins) {
         prove step.can_take(source, from, stand_ins)
 
-        // The leaf that these answers lead to holds the step for what's taken.
+        // The leaf that these answers lead to holds the stand-ins' step.
         prove is_outcome(source, search, from, decision.nodes[leaf], outcomes[leaf])
         if outcomes[leaf] is some(made) {
           stand_ins_react(

@@ -96,6 +96,39 @@ spec fn is_offered(
     }
 }
 
+spec fn choice_at(choices: Choices, answers: Answers) -> Choice? {
+  result_at(choices.store.nodes, choices.top, answers)
+}
+
+// Every choice meets what `Choice.offered` requires.
+spec fn can_offer(transitions: [Transition], candidate: Size, choices: Choices) -> Bool {
+  candidate < transitions.size and every answers: Answers {
+    choice_at(choices, answers) is some(choice)
+      and choice.stand_ins.size < 1 << 48
+      and every number in choice.stand_ins { number < transitions.size }
+  }
+}
+
+spec fn is_after_turn(
+  transitions: [Transition],
+  candidate: Size,
+  stand_in: Size?,
+  limit: Size,
+  earlier: Choices,
+  later: Choices,
+) -> Bool {
+  every answers: Answers {
+    choice_at(earlier, answers) is some(before)
+      and choice_at(later, answers) is some(after)
+      and if is_enabled(transitions, answers, candidate) {
+        is_offered(transitions, candidate, stand_in, limit, before, after)
+      } else {
+        after.stand_ins == before.stand_ins
+          and after.silenced_below == min(before.silenced_below, limit)
+      }
+  }
+}
+
 // Whether a transition comes too late, since one that has had its turn is enabled and outranks it.
 spec fn is_silenced(transitions: [Transition], done: [Size], answers: Answers, late: Size) -> Bool {
   late < transitions.size and any number in done {
@@ -142,6 +175,18 @@ spec fn is_right_so_far(
         and (transitions[turns[later]].source.first < choice.silenced_below)
           == is_silenced(transitions, turns[..count], answers, turns[later])
     }
+}
+
+spec fn are_right_so_far(
+  transitions: [Transition],
+  turns: [Size],
+  count: Int,
+  choices: Choices,
+) -> Bool {
+  every answers: Answers {
+    choice_at(choices, answers) is some(choice)
+      and is_right_so_far(transitions, turns, count, answers, choice)
+  }
 }
 
 spec fn is_added(
@@ -236,6 +281,32 @@ proof fn one_more_turn(
   }
 }
 
+proof fn choices_stay_right(
+  transitions: [Transition],
+  turns: List<Size>,
+  at: Size,
+  stand_in: Size?,
+  limit: Size,
+  earlier: Choices,
+  later: Choices,
+) {
+  require at < turns.size and are_in_turn(transitions, turns)
+  require is_stand_in(transitions, turns, stand_in, turns[at])
+  require is_high_enough(transitions, turns, at, limit)
+  require are_right_so_far(transitions, turns, at, earlier)
+  require is_after_turn(transitions, turns[at], stand_in, limit, earlier, later)
+  claim are_right_so_far(transitions, turns, at + 1, later)
+
+  prove every answers: Answers {
+    choice_at(later, answers) is some(choice)
+      and is_right_so_far(transitions, turns, at + 1, answers, choice)
+  } by {
+    if choice_at(earlier, answers) is some(before) and choice_at(later, answers) is some(after) {
+      one_more_turn(transitions, turns, at, stand_in, limit, answers, before, after)
+    }
+  }
+}
+
 proof fn all_turns_decide(
   transitions: [Transition],
   turns: [Size],
@@ -248,6 +319,34 @@ proof fn all_turns_decide(
   claim any taken: List<Size> {
     is_right_choice(transitions, candidates, answers, taken)
       and stand_for(transitions, candidates, choice.stand_ins, taken)
+  }
+}
+
+proof fn choices_decide(
+  transitions: [Transition],
+  turns: [Size],
+  candidates: [Size],
+  choices: Choices,
+  decision: Decision,
+) {
+  require is_permutation(turns, candidates)
+  require are_right_so_far(transitions, turns, turns.size, choices)
+  require every answers: Answers {
+    choice_at(choices, answers) is some(choice)
+      and result_at(decision.nodes, decision.top, answers) == some(choice.stand_ins)
+  }
+
+  claim is_decided(transitions, candidates, decision)
+
+  prove every answers: Answers {
+    choice_at(choices, answers) is some(choice) and any taken: List<Size> {
+      is_right_choice(transitions, candidates, answers, taken)
+        and stand_for(transitions, candidates, choice.stand_ins, taken)
+    }
+  } by {
+    if choice_at(choices, answers) is some(choice) {
+      all_turns_decide(transitions, turns, candidates, answers, choice)
+    }
   }
 }
 
