@@ -1,10 +1,16 @@
 // Reads a chart's text. README.md describes the language.
+part slips
+
 import scan
 import ./chart { Chart, Condition, History, Span, State }
 import ./targets { Target }
 
 const blanks = ascii_set(" \t\r")
+const separators = ascii_set(" \t\r\n;")
 const name_bytes = ascii_set_where(c => c is 'a'..='z' | 'A'..='Z' | '0'..='9' | '_')
+
+// What may stand inside braces. Each begins with its case's name.
+type Item = state | parallel | initial | history | tag | entry | exit | on
 
 // Gives each different name the next number.
 type Names { numbers: Map<Text, Size> = Map() }
@@ -95,6 +101,15 @@ fn Parser.skip_lines(edit self) {
   while @eat("\n") {}
 }
 
+// Skips all that may lie between two items, comments included.
+fn Parser.skip_separators(edit self) {
+  loop {
+    @input.skip_while(separators)
+    if not @input.eat("#") { return }
+    _ = @input.eat_until('\n')
+  }
+}
+
 fn Parser.read_name(edit self, what: Str) -> Str {
   start = @skip_blanks()
   name = @input.eat_while(name_bytes)
@@ -113,7 +128,7 @@ fn Parser.read_chart(edit self) {
   @open_state(name, start, is_parallel: false)
 
   while copy @open.last() is some(innermost) {
-    if @eat("\n") or @eat(";") { continue }
+    @skip_separators()
     if @input.is_at_end() {
       unclosed = @states[innermost.state].name
       fail @input.error_at(innermost.offset, "`{unclosed}` has no closing brace")
@@ -126,32 +141,29 @@ fn Parser.read_chart(edit self) {
   if not @input.is_at_end() { fail @input.error("expected nothing after the chart") }
 }
 
-// Whether `read_item` knows the word that comes next.
-fn Parser.is_at_item(self) -> Bool {
-  word = @input.rest[..@input.rest.skip(0, name_bytes)]
-  word is "state" | "parallel" | "initial" | "history" | "tag" | "entry" | "exit" | "on"
-}
-
 fn Parser.read_item(edit self, state: Size) {
   start = @skip_blanks()
-  match @input.eat_while(name_bytes) {
-    "state" => return @read_state(state, start, is_parallel: false)
-    "parallel" => return @read_state(state, start, is_parallel: true)
-    "initial" => @read_initial()
-    "history" => return @read_history(state, start)
-    "tag" => @states[state].tags += @read_tags()
-    "entry" => @states[state].on_entry += @read_actions()
-    "exit" => @states[state].on_exit += @read_actions()
-    "on" => @read_transition(state)
-    else => {
-      fail @input.error_at(
-        start,
-        "expected `state`, `parallel`, `initial`, `history`, `tag`, `entry`, `exit` or `on`",
-      )
-    }
+  item = Item.from_name(@input.eat_while(name_bytes))
+    else fail @input.error_at(start, "expected {item_words()}")
+  match item {
+    // A state's own items may follow its `{` on the same line, so it needn't end there.
+    :state | :parallel => return @read_state(state, start, is_parallel: item is :parallel)
+    // This checks its end before its place, so that `history deeper` is blamed on the wrong word.
+    :history => return @read_history(state, start)
+    :initial => @read_initial()
+    :tag => @states[state].tags += @read_tags()
+    :entry => @states[state].on_entry += @read_actions()
+    :exit => @states[state].on_exit += @read_actions()
+    :on => @read_transition(state)
   }
 
   @expect_item_end()
+}
+
+// Lists them for a message, as in "`a`, `b` or `c`".
+fn item_words() -> Text {
+  words = Item.all.map(item => "`{item.name}`")
+  "{words[..words.size - 1].join(", ")} or {words[words.size - 1]}"
 }
 
 fn Parser.expect_item_end(edit self) {
@@ -169,40 +181,12 @@ fn Parser.read_state(edit self, parent: Size, keyword_at: Size, is_parallel: Boo
   }
 
   @open_state(name, start, is_parallel)
-  if not @eat("\{") {
-    @expect_item_end()
-    if @is_next_item_under(keyword_at) {
-      line = @lines.line_at(@input.offset())
-      fail @input.error_at(
-        start,
-        "`{name}` is missing its braces, since line {line} is indented under it",
-      )
-    }
+  if @eat("\{") { return }
 
-    @close_state()
-  }
-}
-
-// Skips to what follows the item that starts at `start`. Returns whether that item begins its line,
-// and another begins a later one with the same indentation and more.
-fn Parser.is_next_item_under(edit self, start: Size) -> Bool {
-  var inner: Str = ""
-  while @eat(";") {}
-  while @eat("\n") {
-    inner = @input.eat_while(blanks)
-    while @eat(";") {}
-  }
-
-  before = @input.text_since(0)[..start]
-  last = before.bytes.find_last_where(byte => not blanks.has(byte)) else return false
-  before[last] == '\n' and is_deeper(inner, before[last + 1..]) and @is_at_item()
-}
-
-// Only spaces and tabs count, and neither stands for the other.
-fn is_deeper(inner: Str, outer: Str) -> Bool {
-  inner != outer
-    and inner.replace("\r", "").strip_prefix(outer.replace("\r", "")) is some(more)
-    and not more.is_empty()
+  @expect_item_end()
+  @skip_separators()
+  @check_for_forgotten_braces(name, keyword_at, start)
+  @close_state()
 }
 
 fn Parser.open_state(edit self, name: Str, offset: Size, is_parallel: Bool) {
@@ -285,24 +269,19 @@ fn Parser.read_tags(edit self) -> List<Size> {
   @read_names("a tag's name").map(name => @tags.number(name))
 }
 
-// A line may be broken after a comma, but not before a last name of `history`. That's more likely
-// the item, after a comma that was left behind.
+// A line may be broken after a comma.
 fn Parser.read_names(edit self, what: Str) -> List<Str> {
-  var names = List<Str>(), comma_before_break: Size? = none
+  var names = List<Str>(), last_comma: Size? = none
   loop {
     names.push(@read_name(what))
-    comma = @skip_blanks()
+    after_name = @skip_blanks()
     if not @eat(",") { break }
 
-    comma_before_break = if @eat("\n") { comma } else { none }
+    last_comma = after_name
     @skip_lines()
   }
 
-  if comma_before_break is some(comma) and names.last() == "history" {
-    line = @lines.line_at(@input.offset())
-    fail @input.error_at(comma, "this comma makes the `history` on line {line} {what}")
-  }
-
+  if last_comma is some(comma) { @check_for_leftover_comma(names, comma, what) }
   names
 }
 

@@ -142,6 +142,7 @@ expect mistake_in("parallel P \{ state B\nhistory }")
   == "3:1: a parallel state enters all its regions, so write `history deep`"
 
 expect mistake_in("state B \{ state C; history deeper }") == "2:28: expected the end of the line"
+expect mistake_in("parallel P \{ state B; history deeper }") == "2:31: expected the end of the line"
 expect mistake_in("state B \{ state C; history\ndeep }").starts_with("3:1: expected `state`")
 
 test "afresh follows a target, which may have that name too" {
