@@ -69,6 +69,8 @@ pub fn Diagrams.empty_like(self) -> Diagrams<T> {
   store
 }
 
+// This is Numbering.number's job, but the store keeps its own list and map. That way `nodes` is a
+// plain field, which the claims here and in other modules are about.
 fn Diagrams.add(edit self, take node: Node<T>) -> Size {
   proved require if node is :test(test) {
     test.yes != test.no

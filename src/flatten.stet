@@ -4,6 +4,7 @@ part proofs/flatten
 import ./chart { Answers, Chart }
 import ./diagram { Diagrams, Node, result_at }
 import ./machine { Machine, Outcome }
+import ./numbering { Numbering }
 import ./priority { Decided, Decision }
 import ./step { Combination }
 
@@ -219,28 +220,10 @@ fn candidates_by_event(source: Chart, by_state: [List<Size>], active: [Size]) ->
   by_event
 }
 
-// Numbers items in the order in which they're first seen.
-type Numbering<T: Key + Copy> { items: List<T> = [], numbers: Map<T, Size> = Map() }
-  claim every item, number in @numbers { number < @items.size and @items[number] == item }
-  claim every number, item in @items { @numbers.get(item) == number }
-
-fn Numbering.number(edit self, take item: T) -> Size {
-  claim result < @items.size and @items[result] == item
-  claim @items == old @items
-    or (result == old @items.size and @items.size == result + 1 and @items[..result] == old @items)
-
-  if @numbers.get(item) is some(number) { return number }
-
-  number = @items.size
-  @numbers[item] = number
-  @items.push(item)
-  number
-}
-
 // What has been found so far.
 type Search {
-  combinations: Numbering<Combination> = Numbering {},
-  sequences: Numbering<List<Size>> = Numbering {},
+  combinations: Numbering<Combination> = numbering.new(),
+  sequences: Numbering<List<Size>> = numbering.new(),
   diagrams: Diagrams<Outcome>,
   is_taken: List<Bool>,
 }

@@ -3,6 +3,7 @@ part slips
 
 import scan
 import ./chart { Chart, Condition, History, Span, State }
+import ./numbering { Numbering }
 import ./targets { Target }
 
 const blanks = ascii_set(" \t\r")
@@ -11,14 +12,6 @@ const name_bytes = ascii_set_where(c => c is 'a'..='z' | 'A'..='Z' | '0'..='9' |
 
 // What may stand inside braces. Each begins with its case's name.
 type Item = state | parallel | initial | history | tag | entry | exit | on
-
-// Gives each different name the next number.
-type Names { numbers: Map<Text, Size> = Map() }
-
-fn Names.number(edit self, name: Str) -> Size {
-  next = @numbers.size
-  @numbers.get_or_insert(name, next)
-}
 
 // A state whose closing brace hasn't been read yet.
 type OpenState {
@@ -46,10 +39,10 @@ type Parser {
   open: List<OpenState> = [],
   drafts: List<Draft> = [],
   directory: targets.Directory = targets.Directory.new(),
-  events: Names = Names {},
-  guards: Names = Names {},
-  actions: Names = Names {},
-  tags: Names = Names {},
+  events: Numbering<Str> = numbering.new(),
+  guards: Numbering<Str> = numbering.new(),
+  actions: Numbering<Str> = numbering.new(),
+  tags: Numbering<Str> = numbering.new(),
 }
 
 // Fails with a scan.ParseError for the first mistake that it finds.
@@ -58,10 +51,10 @@ pub fn parse(text: Str) -> Chart {
   parser.read_chart()
   var parsed = Chart(
     take parser.states,
-    parser.events.numbers.keys(),
-    parser.guards.numbers.keys(),
-    parser.actions.numbers.keys(),
-    parser.tags.numbers.keys(),
+    names_of(parser.events),
+    names_of(parser.guards),
+    names_of(parser.actions),
+    names_of(parser.tags),
   )
   for draft in take parser.drafts {
     target = draft.target.map(((written, offset)) => {
@@ -78,6 +71,8 @@ pub fn parse(text: Str) -> Chart {
 
   parsed
 }
+
+fn names_of(names: Numbering<Str>) -> List<Text> { names.items.map(name => "{name}") }
 
 // Skips blanks and a comment, but not a line break, and returns the offset of what follows.
 fn Parser.skip_blanks(edit self) -> Size {
@@ -262,11 +257,13 @@ fn Parser.read_history(edit self, state: Size, start: Size) {
 }
 
 fn Parser.read_actions(edit self) -> List<Size> {
-  @read_names("an action's name").map(name => @actions.number(name))
+  names = @read_names("an action's name")
+  @actions.number_each(names)
 }
 
 fn Parser.read_tags(edit self) -> List<Size> {
-  @read_names("a tag's name").map(name => @tags.number(name))
+  names = @read_names("a tag's name")
+  @tags.number_each(names)
 }
 
 // A line may be broken after a comma.

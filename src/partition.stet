@@ -6,6 +6,7 @@
 // so a state moves at most log2(n) times.
 import ./diagram
 import ./machine { Machine, Outcome }
+import ./numbering
 
 type Partition { block_of: List<Size>, members: List<Set<Size>> }
 
@@ -30,11 +31,8 @@ pub fn equivalent_states(flat: Machine) -> List<Size> {
     suspects = next_suspects
   }
 
-  var numbers = Map<Size, Size>()
-  partition.block_of.map(block => {
-    next = numbers.size
-    numbers.get_or_insert(block, next)
-  })
+  var blocks = numbering.new<Size>()
+  blocks.number_each(partition.block_of)
 }
 
 // For each state, the states that can go to it.
