@@ -230,6 +230,9 @@ fn Diagrams.branches(self, diagram: Size, guard: Size) -> (Size, Size) {
 }
 
 // Copies a diagram from another store, with each result replaced by what `change` makes of it.
+//
+// This has a loop of its own, since `add_copies` visits every node of a store. Merging copies one
+// small diagram after another out of a huge store, so each may only cost as much as its own nodes.
 pub fn Diagrams.add_changed<T: Key + Copy + Owned, U: Key + Copy>(
   edit self,
   from: Diagrams<U>,
@@ -242,6 +245,7 @@ pub fn Diagrams.add_changed<T: Key + Copy + Owned, U: Key + Copy>(
       and result_at(@nodes, result, answers) == some(change(value))
   }
 
+  // This only saves time. Most diagrams are a single leaf, which needs no list or map.
   if from.nodes[diagram] is :leaf(value) { return @leaf(change(value)) }
 
   var copies = Map<Size, Size>()
@@ -288,40 +292,8 @@ pub fn Diagrams.add_all_changed<T: Key + Copy + Owned, U: Key + Copy>(
 ) -> List<Size> {
   claim result.size == from.nodes.size
 
-  var copies = List<Size>()
-  for at, node in from.nodes {
-    invariant copies.size == at
-    invariant every original, copied in copies {
-      starts_no_earlier(@nodes, copied, from.nodes, original)
-    }
-
-    copies.push(match node {
-      :leaf(value) => @leaf(change(value))
-      :test(test) => @test(test.guard, copies[test.yes], copies[test.no])
-    })
-  }
-
-  copies
-}
-
-// Whether some answers of the guards lead a diagram to a result that's wanted.
-pub fn Diagrams.can_give(self, diagram: Size, is_wanted: fn(T) -> Bool) -> Bool {
-  var can = List.filled(@nodes.size, false)
-  for at, node in @nodes {
-    can[at] = match node {
-      :leaf(value) => is_wanted(value)
-      :test(test) => can[test.yes] or can[test.no]
-    }
-  }
-
-  can[diagram]
-}
-
-pub fn Diagrams.into_diagram(take self, top: Size) -> Diagram<T> {
-  require top < @nodes.size
-  claim result.nodes == (old self).nodes and result.top == top
-
-  Diagram { nodes: @nodes, top }
+  results = from.nodes.map(node => if node is :leaf(value) { some(change(value)) } else { none })
+  @add_copies(from.nodes, results)
 }
 
 // The position of the leaf that a diagram ends at.
@@ -352,16 +324,30 @@ pub fn Diagrams.add_with_results<T: Key + Copy + Owned, U: Key + Copy>(
     result_at(@nodes, result, answers) == results[leaf_at(shape.nodes, shape.top, answers)]
   }
 
-  var copies = List<Size>()
-  for at, node in shape.nodes {
-    invariant extends(@nodes, old @nodes) and copies.size == at
-    invariant every original, copied in copies {
-      starts_no_earlier(@nodes, copied, shape.nodes, original)
-    }
+  @add_copies(shape.nodes, results)[shape.top]
+}
 
+// Copies every node, giving each leaf the result at its position. Returns what each one became.
+fn Diagrams.add_copies<T: Key + Copy + Owned, U: Key + Copy>(
+  edit self,
+  from: [Node<U>],
+  results: [T?],
+) -> List<Size> {
+  proved require is_ordered(from) and results.size == from.size
+  claim extends(@nodes, old @nodes) and result.size == from.size
+  claim every original, copied in result {
+    copied < @nodes.size and every answers: Answers {
+      result_at(@nodes, copied, answers) == results[leaf_at(from, original, answers)]
+    }
+  }
+
+  var copies = List<Size>()
+  for at, node in from {
+    invariant extends(@nodes, old @nodes) and copies.size == at
+    invariant every original, copied in copies { starts_no_earlier(@nodes, copied, from, original) }
     invariant every original, copied in copies {
       every answers: Answers {
-        result_at(@nodes, copied, answers) == results[leaf_at(shape.nodes, original, answers)]
+        result_at(@nodes, copied, answers) == results[leaf_at(from, original, answers)]
       }
     }
 
@@ -371,7 +357,27 @@ pub fn Diagrams.add_with_results<T: Key + Copy + Owned, U: Key + Copy>(
     })
   }
 
-  copies[shape.top]
+  copies
+}
+
+// Whether some answers of the guards lead a diagram to a result that's wanted.
+pub fn Diagrams.can_give(self, diagram: Size, is_wanted: fn(T) -> Bool) -> Bool {
+  var can = List.filled(@nodes.size, false)
+  for at, node in @nodes {
+    can[at] = match node {
+      :leaf(value) => is_wanted(value)
+      :test(test) => can[test.yes] or can[test.no]
+    }
+  }
+
+  can[diagram]
+}
+
+pub fn Diagrams.into_diagram(take self, top: Size) -> Diagram<T> {
+  require top < @nodes.size
+  claim result.nodes == (old self).nodes and result.top == top
+
+  Diagram { nodes: @nodes, top }
 }
 
 // Whether some way down from the test `from` comes to `to`.
@@ -394,6 +400,7 @@ pub fn Diagrams.nodes_of(self, diagram: Size) -> List<Size> {
     every earlier in 0..later { not leads_to(@nodes, result[earlier], result[later]) }
   }
 
+  // This only saves time. Most diagrams are a single leaf, which needs no set or stack.
   if @nodes[diagram] is :leaf(_) { return [diagram] }
 
   var listed = Set<Size>(), pending: List<Size> = [diagram]

@@ -180,6 +180,7 @@ fn tags_of(source: Chart, active: [Size]) -> List<Size> {
   // So the same tags always give the same list, whichever states have them.
   claim chart.is_rising(result)
 
+  // This only saves time. A chart without tags needn't visit each combination's states for them.
   if source.tags.is_empty() { return [] }
 
   var tags = active.flat_map(state => source.states[state].tags)

@@ -134,6 +134,7 @@ fn shared_nodes(flat: Machine, top: Size, min_uses: Int) -> List<Size> {
     }
   }
 
+  // This only saves time. Most reactions ask no guard, so there are no uses to count.
   if flat.diagrams.nodes[top] is :leaf(_) { return [] }
 
   nodes = flat.diagrams.nodes_of(top)
