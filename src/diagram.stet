@@ -342,6 +342,7 @@ fn Diagrams.add_copies<T: Key + Copy + Owned, U: Key + Copy>(
   }
 
   var copies = List<Size>()
+  copies.reserve(from.size)
   for at, node in from {
     invariant extends(@nodes, old @nodes) and copies.size == at
     invariant every original, copied in copies { starts_no_earlier(@nodes, copied, from, original) }

@@ -247,6 +247,7 @@ fn Search.row_for(
   from = copy @combinations.items[state]
   ignored = @diagrams.leaf(Outcome { sequence: machine.no_actions, next: state })
   var row = List<Size>()
+  row.reserve(source.events.size)
   for event, candidates in candidates_by_event(source, by_state, from.active) {
     invariant has_grown(self, old self) and are_decided(source, decisions)
     invariant row.size == event and is_right_row(source, self, state, row)
@@ -289,6 +290,7 @@ fn Search.outcomes_of(
   claim every at, node in decision.nodes { is_outcome(source, self, from, node, result[at]) }
 
   var outcomes = List<Outcome?>()
+  outcomes.reserve(decision.nodes.size)
   for at, node in decision.nodes {
     invariant has_grown(self, old self) and outcomes.size == at
 

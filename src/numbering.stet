@@ -15,9 +15,11 @@ pub fn Numbering.number(edit self, take item: T) -> Size {
   claim @items == old @items
     or (result == old @items.size and @items.size == result + 1 and @items[..result] == old @items)
 
-  next = @items.size
-  number: Size = @numbers.get_or_insert(item, next)
-  if number == next { @items.push(item) }
+  if @numbers.get(item) is some(number) { return number }
+
+  number = @items.size
+  @numbers[item] = number
+  @items.push(item)
   number
 }
 
