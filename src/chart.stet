@@ -92,7 +92,7 @@ pub type Chart {
 
 // The states' spans, parents, children and kinds all describe the same tree.
 pub spec fn is_tree(states: [State]) -> Bool {
-  is_laid_out(states)
+  passes_tree_check(states)
     and (every at in 0..states.size {
       states[at].span.first == at and states[at].span.end <= states.size
     })
@@ -157,7 +157,7 @@ spec fn are_keepers(states: [State], keepers: [Size?]) -> Bool {
 }
 
 // A check in linear time, from which all of `is_tree` follows.
-fn is_laid_out(states: [State]) -> Bool {
+fn passes_tree_check(states: [State]) -> Bool {
   states.size > 0
     and states[root].parent is none
     and states[root].kind is :compound(_)
@@ -193,9 +193,9 @@ pub fn Chart.new(
   take actions: List<Text>,
   take tags: List<Text>,
 ) -> Chart {
-  if not is_laid_out(states) { panic("the states don't form a tree") }
+  if not passes_tree_check(states) { panic("the states don't form a tree") }
 
-  proof layout_is_tree(states)
+  proof checked_states_are_tree(states)
   Chart { keepers: keepers_of(states), states, events, guards, actions, tags }
 }
 

@@ -7,12 +7,12 @@ fn sample() -> List<State> {
 fn with_change(at: Size, change: fn(State) -> State) -> Bool {
   var states = sample()
   states[at] = change(states[at])
-  is_laid_out(states)
+  passes_tree_check(states)
 }
 
 test "the check refuses states whose spans, parents, children or kinds disagree" {
-  expect is_laid_out(sample()) and not is_laid_out([])
-  expect not is_laid_out(sample()[..5])
+  expect passes_tree_check(sample()) and not passes_tree_check([])
+  expect not passes_tree_check(sample()[..5])
   expect not with_change(2, state => State { ..state, span: Span { first: 2, end: 5 } })
   expect not with_change(3, state => State { ..state, parent: 1 })
   expect not with_change(1, state => State { ..state, children: [4, 2] })

@@ -381,24 +381,24 @@ pub fn Diagrams.into_diagram(take self, top: Size) -> Diagram<T> {
   Diagram { nodes: @nodes, top }
 }
 
-// Whether some way down from the test `from` comes to `to`.
-pub spec fn leads_to<T: Key + Copy>(nodes: [Node<T>], from: Size, to: Size) -> Bool {
-  decreases from
-  claim if result { to < from }
+// Whether some way down from the test `upper` comes to `lower`.
+pub spec fn is_above<T: Key + Copy>(nodes: [Node<T>], upper: Size, lower: Size) -> Bool {
+  decreases upper
+  claim if result { lower < upper }
 
-  nodes.get(from) is some(:test(test))
-    and test.yes < from
-    and test.no < from
-    and (test.yes == to
-      or test.no == to
-      or leads_to(nodes, test.yes, to)
-      or leads_to(nodes, test.no, to))
+  nodes.get(upper) is some(:test(test))
+    and test.yes < upper
+    and test.no < upper
+    and (test.yes == lower
+      or test.no == lower
+      or is_above(nodes, test.yes, lower)
+      or is_above(nodes, test.no, lower))
 }
 
 // Lists a diagram's nodes once each, with a test after its branches, and the `yes` side first.
 pub fn Diagrams.nodes_of(self, diagram: Size) -> List<Size> {
   claim every later in 0..result.size {
-    every earlier in 0..later { not leads_to(@nodes, result[earlier], result[later]) }
+    every earlier in 0..later { not is_above(@nodes, result[earlier], result[later]) }
   }
 
   // This only saves time. Most diagrams are a single leaf, which needs no set or stack.
@@ -408,13 +408,13 @@ pub fn Diagrams.nodes_of(self, diagram: Size) -> List<Size> {
   while copy pending.last() is some(node) {
     invariant every done in listed {
       every to: Size {
-        if leads_to(@nodes, done, to) { listed.has(to) }
+        if is_above(@nodes, done, to) { listed.has(to) }
       }
     }
 
     invariant every later in 0..listed.size {
       every earlier in 0..later {
-        not leads_to(@nodes, listed.keys()[earlier], listed.keys()[later])
+        not is_above(@nodes, listed.keys()[earlier], listed.keys()[later])
       }
     }
 

@@ -7,7 +7,7 @@
 part proofs/layout
 
 import ./chart { Answers }
-import ./diagram { Test, leads_to, result_at, starts_from }
+import ./diagram { Test, is_above, result_at, starts_from }
 import ./machine { Machine, Outcome }
 import ./running { Run }
 
@@ -107,7 +107,7 @@ fn statements_sharing(flat: Machine, state: Size, event: Size, min_uses: Int) ->
 
   var writer = Writer { state, shared, labels }, piece = top
   for label, node in shared {
-    invariant every placed in 0..label { not leads_to(flat.diagrams.nodes, piece, shared[placed]) }
+    invariant every placed in 0..label { not is_above(flat.diagrams.nodes, piece, shared[placed]) }
     invariant every answers: Answers { is_on_course(flat, writer, top, piece, label, answers) }
 
     spec before = writer
@@ -130,7 +130,7 @@ fn shared_nodes(flat: Machine, top: Size, min_uses: Int) -> List<Size> {
   claim top < flat.diagrams.nodes.size and every node in result { node < flat.diagrams.nodes.size }
   claim every later in 0..result.size {
     every earlier in 0..later {
-      not leads_to(flat.diagrams.nodes, result[later], result[earlier])
+      not is_above(flat.diagrams.nodes, result[later], result[earlier])
     }
   }
 
@@ -226,8 +226,8 @@ fn Writer.write_if(edit self, flat: Machine, first: Check, node: Size, following
   var checks: List<Check> = [first], body = node
   while not @labels.has(body) {
     invariant every to: Size {
-      if body == to or leads_to(flat.diagrams.nodes, body, to) {
-        node == to or leads_to(flat.diagrams.nodes, node, to)
+      if body == to or is_above(flat.diagrams.nodes, body, to) {
+        node == to or is_above(flat.diagrams.nodes, node, to)
       }
     }
 

@@ -2,7 +2,7 @@
 part of chart
 
 proof fn children_are_in_order(states: [State], outer: Size, earlier: Size, later: Size) {
-  require is_laid_out(states)
+  require passes_tree_check(states)
     and outer < states.size
     and earlier < later < states[outer].children.size
   claim states[states[outer].children[earlier]].span.end <= states[outer].children[later]
@@ -15,7 +15,7 @@ proof fn children_are_in_order(states: [State], outer: Size, earlier: Size, late
 }
 
 proof fn child_is_inside(states: [State], outer: Size, place: Size) {
-  require is_laid_out(states) and outer < states.size and place < states[outer].children.size
+  require passes_tree_check(states) and outer < states.size and place < states[outer].children.size
   claim outer < states[outer].children[place] < states.size
   claim states[states[outer].children[place]].span.end <= states[outer].span.end
 
@@ -29,7 +29,7 @@ proof fn child_is_inside(states: [State], outer: Size, place: Size) {
 
 // `inner` is within the child at `place` or a later one.
 proof fn spans_nest(states: [State], outer: Size, inner: Size, place: Size) {
-  require is_laid_out(states) and outer < states.size and place < states[outer].children.size
+  require passes_tree_check(states) and outer < states.size and place < states[outer].children.size
   require states[outer].children[place] <= inner < states[outer].span.end
   claim inner < states.size and states[inner].span.end <= states[outer].span.end
   claim states[inner].parent is some(parent)
@@ -48,8 +48,8 @@ proof fn spans_nest(states: [State], outer: Size, inner: Size, place: Size) {
   }
 }
 
-proof fn layout_is_tree(states: [State]) {
-  require is_laid_out(states)
+proof fn checked_states_are_tree(states: [State]) {
+  require passes_tree_check(states)
   claim is_tree(states)
 
   prove every at in 0..states.size {

@@ -62,7 +62,7 @@ spec fn has_followed(
     :seeking(label) => 0 <= label < writer.shared.size
       and writer.jumped_to.has(label)
       and goes_on_at(flat, writer.state, run, node, writer.shared[label], answers)
-      and (leads_to(flat.diagrams.nodes, node, writer.shared[label])
+      and (is_above(flat.diagrams.nodes, node, writer.shared[label])
         or (may_jump_here and writer.shared[label] == node))
     :skipping(_) | :broken => false
   }
@@ -167,7 +167,7 @@ proof fn stays_on_course(
   require label < before.shared.size and has_added(written, before) and has_added(after, written)
   require is_on_course(flat, before, top, piece, label, answers)
   require every placed in 0..label {
-    not leads_to(flat.diagrams.nodes, piece, before.shared[placed])
+    not is_above(flat.diagrams.nodes, piece, before.shared[placed])
   }
 
   require acts_as(
