@@ -5,6 +5,7 @@ import ./formula { Answers, Formula }
 import ./merge
 import ./model
 import ./parse
+import ./random_charts
 
 fn generated(text: Str) -> Text {
   source = parse.parse(text)
@@ -15,7 +16,7 @@ test "the code does what the model does, for any series of events" (
   seed: u32,
   series: List<(u8, u8)>,
 ) {
-  expected = model.random_model(seed, has_history: each(false, true))
+  expected = random_charts.loud_or_quiet(seed, has_history: each(false, true))
   text = expected.text()
   running = device.load(generated(text), "S0")
   var call = running.call("start", -1, []), run = expected.start()

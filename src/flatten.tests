@@ -1,6 +1,7 @@
 import ./formula
 import ./model
 import ./parse
+import ./random_charts
 import ./rows
 
 fn outcome_of(flat: Machine, source: Chart, top: Size, answers: formula.Answers) -> Outcome {
@@ -14,8 +15,8 @@ fn outcome_of(flat: Machine, source: Chart, top: Size, answers: formula.Answers)
 }
 
 test "every reachable combination is found once, and reacts as the model does" (seed: u32) {
-  drawn = model.random_model(seed, has_history: each(false, true))
-  expected = if each(false, true) { drawn.with_twins(seed) } else { drawn }
+  drawn = random_charts.loud_or_quiet(seed, has_history: each(false, true))
+  expected = if each(false, true) { random_charts.with_twins(drawn, seed) } else { drawn }
   reachable = expected.reachable()
   source = parse.parse(expected.text())
   Flattened { machine: flat, combinations, .. } = flatten(source)
@@ -40,8 +41,8 @@ test "every reachable combination is found once, and reacts as the model does" (
 test "combinations are found breadth first, by event, and then by each guard's yes before its no" (
   seed: u32,
 ) {
-  drawn = model.random_model(seed, has_history: each(false, true))
-  expected = if each(false, true) { drawn.with_twins(seed) } else { drawn }
+  drawn = random_charts.loud_or_quiet(seed, has_history: each(false, true))
+  expected = if each(false, true) { random_charts.with_twins(drawn, seed) } else { drawn }
   source = parse.parse(expected.text())
   in_order = formula.all_answers(source.guards.reversed()).reversed()
   var runs: List<model.Run> = [expected.start()], found = Set.of([expected.row(runs[0])]), done = 0

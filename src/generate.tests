@@ -1,6 +1,7 @@
 import random
 import ./device
 import ./model
+import ./random_charts
 import ./rows
 
 const separators = ascii_set(". ")
@@ -32,7 +33,7 @@ fn read_table(output: Str, chart_text: Str) -> Map<Text, Int> {
 test "from every row of the table, the code acts as the model and ends at the right row" (
   seed: u32,
 ) {
-  expected = model.random_model(seed, has_history: each(false, true))
+  expected = random_charts.loud_or_quiet(seed, has_history: each(false, true))
   text = expected.text()
   output = generate(text, :code_and_table).text
   numbers = read_table(output, text)
@@ -55,7 +56,7 @@ test "from every row of the table, the code acts as the model and ends at the ri
 
 // This doesn't ask the model what should happen, so it holds even if the two share a mistake.
 test "the chart's own entry actions run only at the start, and its exit actions never" (seed: u32) {
-  text = model.random_model(seed, has_history: each(false, true))
+  text = random_charts.loud_or_quiet(seed, has_history: each(false, true))
     .text()
     .replace("chart S0 \{", "chart S0 \{ entry boot; exit halt")
   output = generate(text, :code_and_table).text
@@ -94,7 +95,7 @@ fn follow(shape: model.Model, edit active: Set<Int>, actions: [Text]) {
 
 // This too uses only the chart's shape, and none of the model's rules for a transition.
 test "entries and exits pair up, and leave on just the states that the table names" (seed: u32) {
-  shape = model.random_model(Int(seed) * 2, has_history: each(false, true))
+  shape = random_charts.loud(seed, has_history: each(false, true))
   text = shape.text()
   output = generate(text, :code_and_table).text
   (running, numbers) = (device.load(output, "S0"), read_table(output, text))
@@ -114,7 +115,7 @@ test "entries and exits pair up, and leave on just the states that the table nam
 test "after any series of events, the state's number is that of the row with what's remembered" (
   seed: u32,
 ) {
-  expected = model.random_model(seed, has_history: true)
+  expected = random_charts.loud_or_quiet(seed, has_history: true)
   text = expected.text()
   output = generate(text, :code_and_table).text
   (running, numbers) = (device.load(output, "S0"), read_table(output, text))
@@ -131,7 +132,8 @@ test "after any series of events, the state's number is that of the row with wha
 }
 
 test "a tag is true at just the numbers of the rows in which an active state has it" (seed: u32) {
-  expected = model.random_model(seed, has_history: each(false, true)).with_tags(seed)
+  untagged = random_charts.loud_or_quiet(seed, has_history: each(false, true))
+  expected = random_charts.with_tags(untagged, seed)
   text = expected.text()
   output = generate(text, :code_and_table).text
   (running, numbers) = (device.load(output, "S0"), read_table(output, text))
@@ -148,8 +150,8 @@ test "a tag is true at just the numbers of the rows in which an active state has
 test "tags change no action, and are right after the start and after any series of events" (
   seed: u32,
 ) {
-  untagged = model.random_model(seed, has_history: each(false, true))
-  expected = untagged.with_tags(seed)
+  untagged = random_charts.loud_or_quiet(seed, has_history: each(false, true))
+  expected = random_charts.with_tags(untagged, seed)
   text = expected.text()
   plain = device.load(generate(untagged.text(), :code_and_table).text, "S0")
   running = device.load(generate(text, :code_and_table).text, "S0")

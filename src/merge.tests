@@ -1,6 +1,7 @@
 import ./flatten
 import ./model
 import ./parse
+import ./random_charts
 import ./rows
 
 fn numbers_of(states: Str) -> List<Size> {
@@ -104,13 +105,13 @@ fn expect_merged_as(expected: model.Model) {
 }
 
 test "combinations are merged exactly when the model can't tell them apart" (seed: u32) {
-  expect_merged_as(model.random_model(seed, has_history: each(false, true)))
+  expect_merged_as(random_charts.loud_or_quiet(seed, has_history: each(false, true)))
 }
 
-// An odd seed gives a quiet chart, in which it's often only a tag that tells two states apart.
+// In a quiet chart, it's often only a tag that tells two states apart.
 test "with tags too, combinations are merged exactly when the model can't tell them apart" (
   seed: u32,
 ) {
-  quiet = model.random_model(Int(seed) * 2 + 1, has_history: each(false, true))
-  expect_merged_as(quiet.with_tags(seed))
+  quiet = random_charts.quiet(seed, has_history: each(false, true))
+  expect_merged_as(random_charts.with_tags(quiet, seed))
 }

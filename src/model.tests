@@ -1,6 +1,5 @@
-// Random charts, and a slow interpreter for them that's written from README.md. It shares nothing
-// with the generator, and must stay that way.
-import random
+// A slow interpreter of charts that's written from README.md. It shares nothing with the generator,
+// and must stay that way. The charts that it runs come from random_charts.tests.
 import ./formula { Answers, Formula }
 
 pub const events: List<Text> = ["e", "f", "g"]
@@ -11,7 +10,8 @@ pub const tags: List<Text> = ["a", "e", "S1"]
 
 pub fn all_answers() -> List<Answers> { formula.all_answers(guards) }
 
-type Rule {
+// A transition.
+pub data Rule {
   from: Int,
   event: Text,
   condition: Formula?,
@@ -20,9 +20,10 @@ type Rule {
   actions: List<Text>,
 }
 
-type Recall = nothing | child | everything
+pub type Recall = nothing | child | everything
 
-type Mode {
+// A state, or the chart itself.
+pub data Mode {
   parent: Int?,
   children: List<Int> = [],
   is_parallel: Bool = false,
@@ -34,173 +35,8 @@ type Mode {
   tags: List<Text> = [],
 }
 
-// Mode n is named Sn.
-pub type Model { modes: List<Mode> }
-
-// In a loud chart everything has an action of its own, so any wrong order shows. A quiet one has
-// few, so that many of its states can be merged. History multiplies the combinations, so a chart
-// that has it gets fewer states and regions.
-type Author { rng: random.Rng, is_loud: Bool, has_history: Bool, modes: List<Mode> = [] }
-
-fn Author.actions(edit self, name: Str) -> List<Text> {
-  if @is_loud { [name] } else if @rng.below(20) == 0 { ["beep"] } else { [] }
-}
-
-fn Author.add_mode(edit self, parent: Int?, depth: Int) -> Int {
-  number = @modes.size
-  entry = @actions("in{number}")
-  exit = @actions("out{number}")
-  @modes.push(Mode { parent, entry, exit })
-  is_region = parent is some(outer) and @modes[outer].is_parallel
-  most = if @has_history { 13 } else { 18 }
-  if depth > 0
-      and (number > most
-        or @rng.below(6) < (if is_region or @has_history { 1 } else { depth + 1 })) {
-    return number
-  }
-
-  is_parallel =
-    depth > 0 and @rng.below(5) < (if is_region { 1 } else if @has_history { 2 } else { 4 })
-  @modes[number].is_parallel = is_parallel
-  if @has_history and depth > 0 and @rng.below(3) > 0 {
-    @modes[number].history = if is_parallel or @rng.below(2) == 0 { :everything } else { :child }
-  }
-
-  count = 2 + @rng.below(2)
-  @modes[number].initial = @rng.below(count)
-  for _ in 0..count {
-    child = @add_mode(number, depth + 1)
-    @modes[number].children.push(child)
-  }
-
-  number
-}
-
-// Most transitions go to a sibling, since too many long ones keep restarting the regions.
-fn Author.add_rule(edit self, from: Int) {
-  to = match (@rng.below(8), @modes[from].parent) {
-    (0, _) => none
-    (1..=5, some(parent)) => @rng.choice(@modes[parent].children)
-    else => some(1 + @rng.below(@modes.size - 1))
-  }
-
-  event = events[@rng.below(events.size)]
-  size = [0, 0, 0, 1, 1, 1, 2, 2, 3, 4, 5][@rng.below(11)]
-  condition = if size == 0 { none } else { some(formula.random_formula(edit @rng, guards, size)) }
-  actions = @actions("do{from}_{@modes[from].rules.size}")
-  is_afresh = @has_history and to is not none and @rng.below(4) == 0
-  @modes[from].rules.push(Rule { from, event, condition, to, is_afresh, actions })
-}
-
-pub fn random_model(seed: Int, has_history: Bool) -> Model {
-  var author = Author { rng: random.new(seed), is_loud: seed % 2 == 0, has_history }
-  _ = author.add_mode(none, 0)
-  for from in 0..author.modes.size {
-    fewest = if author.modes[from].children.is_empty() { 2 } else { 0 }
-    for _ in 0..fewest + author.rng.below(3) { author.add_rule(from) }
-  }
-
-  Model { modes: author.modes }
-}
-
-// The same chart with a few tags. A mode may get several, or the same one twice.
-pub fn Model.with_tags(self, seed: Int) -> Model {
-  var rng = random.new(seed), modes = @modes
-  for _ in 0..1 + rng.below(6) {
-    number = rng.below(modes.size)
-    modes[number].tags.push(tags[rng.below(tags.size)])
-  }
-
-  Model { modes }
-}
-
-// The same chart, but about half of its transitions have no target, and many of those look alike.
-pub fn Model.with_twins(self, seed: Int) -> Model {
-  var rng = random.new(seed), modes = @modes
-  choices: List<List<Text>> = [[], ["beep"], ["beep", "beep"], ["ring"]]
-  for edit mode in modes {
-    for edit rule in mode.rules {
-      if rng.below(2) == 0 { continue }
-      rule = Rule { ..rule, to: none, is_afresh: false, actions: choices[rng.below(choices.size)] }
-    }
-  }
-
-  Model { modes }
-}
-
-fn Author.add_plain_mode(edit self, parent: Int?) -> Int {
-  number = @modes.size
-  @modes.push(Mode { parent, entry: [], exit: [] })
-  if parent is some(outer) { @modes[outer].children.push(number) }
-  number
-}
-
-// A transition on `e`, with up to two guards that no other has.
-fn Author.add_own_rule(edit self, from: Int, to: Int?, actions: [Text]) {
-  name = "{from}_{@modes[from].rules.size}"
-  condition = formula.random_formula(edit @rng, ["a{name}", "b{name}"], 1 + @rng.below(2))
-  @modes[from].rules.push(Rule { from, event: "e", condition, to, is_afresh: false, actions })
-}
-
-// A parallel state with many regions, each one to three states deep, and any of whose states may
-// guard `e`. Such a transition may do nothing. The others either all run the same actions, or all
-// leave the parallel state with actions of their own.
-pub fn wide_model(seed: Int, regions: Int, do_leave: Bool) -> Model {
-  var author = Author { rng: random.new(seed), is_loud: false, has_history: false }
-  top = author.add_plain_mode(none)
-  (on, off) = (author.add_plain_mode(top), author.add_plain_mode(top))
-  author.modes[on].is_parallel = true
-  if seed % 2 == 0 { author.add_own_rule(on, off, ["stop"]) }
-
-  shared: List<Text> = if author.rng.below(2) == 0 { ["count"] } else { ["count", "beep"] }
-  for _ in 0..regions {
-    var from = on
-    for _ in 0..1 + author.rng.below(3) {
-      from = author.add_plain_mode(from)
-      for _ in 0..author.rng.below(3) {
-        if author.rng.below(3) == 0 {
-          author.add_own_rule(from, none, [])
-        } else if do_leave {
-          author.add_own_rule(from, off, ["log{from}"])
-        } else {
-          author.add_own_rule(from, none, shared)
-        }
-      }
-    }
-  }
-
-  Model { modes: author.modes }
-}
-
-pub fn Model.text(self, number: Int = 0) -> Text {
-  mode = @modes[number]
-  keyword = if number == 0 { "chart" } else if mode.is_parallel { "parallel" } else { "state" }
-  var text = "{keyword} S{number} \{\n"
-  for action in mode.entry { text += "entry {action}\n" }
-  for action in mode.exit { text += "exit {action}\n" }
-  if mode.initial > 0 and not mode.is_parallel {
-    text += "initial S{mode.children[mode.initial]}\n"
-  }
-
-  text += match mode.history {
-    :nothing => ""
-    :child => "history\n"
-    :everything => "history deep\n"
-  }
-
-  for child in mode.children { text += @text(child) }
-  for tag in mode.tags { text += "tag {tag}\n" }
-  for rule in mode.rules {
-    text += "on {rule.event}"
-    if rule.condition is some(condition) { text += " [{condition.text()}]" }
-    if rule.to is some(to) { text += " -> S{to}" }
-    if rule.is_afresh { text += " afresh" }
-    if not rule.actions.is_empty() { text += " / {rule.actions.join(", ")}" }
-    text += "\n"
-  }
-
-  text + "}\n"
-}
+// Mode n is named Sn, and mode 0 is the chart itself.
+pub data Model { modes: List<Mode> }
 
 pub fn Model.parent(self, number: Int) -> Int? { @modes[number].parent }
 
@@ -394,4 +230,35 @@ pub fn Model.reachable(self) -> Map<Text, Run> {
   }
 
   found
+}
+
+// The chart as a user would write it, for the generator to read.
+pub fn Model.text(self, number: Int = 0) -> Text {
+  mode = @modes[number]
+  keyword = if number == 0 { "chart" } else if mode.is_parallel { "parallel" } else { "state" }
+  var text = "{keyword} S{number} \{\n"
+  for action in mode.entry { text += "entry {action}\n" }
+  for action in mode.exit { text += "exit {action}\n" }
+  if mode.initial > 0 and not mode.is_parallel {
+    text += "initial S{mode.children[mode.initial]}\n"
+  }
+
+  text += match mode.history {
+    :nothing => ""
+    :child => "history\n"
+    :everything => "history deep\n"
+  }
+
+  for child in mode.children { text += @text(child) }
+  for tag in mode.tags { text += "tag {tag}\n" }
+  for rule in mode.rules {
+    text += "on {rule.event}"
+    if rule.condition is some(condition) { text += " [{condition.text()}]" }
+    if rule.to is some(to) { text += " -> S{to}" }
+    if rule.is_afresh { text += " afresh" }
+    if not rule.actions.is_empty() { text += " / {rule.actions.join(", ")}" }
+    text += "\n"
+  }
+
+  text + "}\n"
 }

@@ -5,6 +5,7 @@ import ./device
 import ./generate { Output }
 import ./model
 import ./parse
+import ./random_charts
 
 // A test measures the time in steps, so it's the same on any machine.
 fn generated(text: Str) -> Output {
@@ -58,7 +59,7 @@ fn expect_cheap_and_right(expected: model.Model) {
 }
 
 test "regions that do nothing or the same thing are cheap, however they're nested and guarded" {
-  expect_cheap_and_right(model.wide_model(each(0..12), regions: 40, do_leave: false))
+  expect_cheap_and_right(random_charts.wide(each(0..12), regions: 40, do_leave: false))
 }
 
 test "192 cells that can each trip the pack give the code of one plain state" {
@@ -77,5 +78,5 @@ test "192 cells that can each trip the pack give the code of one plain state" {
 }
 
 test "regions of which only the earliest can leave are cheap, however they're nested and guarded" {
-  expect_cheap_and_right(model.wide_model(each(0..6), regions: 192, do_leave: true))
+  expect_cheap_and_right(random_charts.wide(each(0..6), regions: 192, do_leave: true))
 }

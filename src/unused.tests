@@ -1,6 +1,7 @@
 import ./generate
 import ./model
 import ./parse
+import ./random_charts
 
 test "what can never happen is reported, and nothing else" {
   source = parse.parse(`
@@ -27,7 +28,7 @@ test "what can never happen is reported, and nothing else" {
 
 // In a loud chart, the action doN_K shows that a transition of state N is taken.
 test "the warnings are on just the lines that the model never reaches" (seed: u32) {
-  expected = model.random_model(Int(seed) * 2, has_history: each(false, true))
+  expected = random_charts.loud(seed, has_history: each(false, true))
   var reached = Set<Int>(), ran = Set<Text>()
   for _, run in expected.reachable() {
     reached.add_all(run.active)
@@ -55,7 +56,8 @@ test "the warnings are on just the lines that the model never reaches" (seed: u3
 }
 
 test "a transition's warning doesn't depend on whether others have the same actions" (seed: u32) {
-  alike = model.random_model(seed, has_history: false).with_twins(seed).text()
+  drawn = random_charts.loud_or_quiet(seed, has_history: false)
+  alike = random_charts.with_twins(drawn, seed).text()
   var distinct = ""
   for index, line in alike.lines() {
     distinct += if line.starts_with("on ") { "{line.cut('/').0} / do{index}\n" } else { "{line}\n" }
