@@ -1,34 +1,28 @@
 import random
 import ./device
-import ./flatten
 import ./formula { Answers, Formula }
-import ./merge
+import ./generate
 import ./model
-import ./parse
 import ./random_charts
+import ./trial
 
-fn generated(text: Str) -> Text {
-  source = parse.parse(text)
-  code_for(source, merge.merge(flatten.flatten(source).machine).machine)
-}
+fn code_of(chart_text: Str) -> Text { generate.generate(chart_text, :code_and_table).text }
 
 test "the code does what the model does, for any series of events" (
   seed: u32,
   series: List<(u8, u8)>,
 ) {
   expected = random_charts.loud_or_quiet(seed, has_history: each(false, true))
-  text = expected.text()
-  running = device.load(generated(text), "S0")
-  var call = running.call("start", -1, []), run = expected.start()
-  expect call.actions == run.actions
-  for (event_choice, answers_choice) in series {
-    event = model.events[Int(event_choice) % model.events.size]
-    if not text.contains("on {event}") { continue }
+  tried = trial.of(expected.text())
+  all_answers = model.all_answers()
+  inputs = series.map(((event, answers)) => model.Input {
+    event: tried.events[Int(event) % tried.events.size],
+    answers: all_answers[Int(answers) % all_answers.size],
+  })
 
-    answers = model.all_answers()[answers_choice % 16]
-    call = running.call("on_{event}", call.state, answers)
-    run = expected.react(run, event, answers)
-    expect call.actions == run.actions
+  runs = expected.runs(inputs)
+  for at, call in tried.calls(inputs) {
+    expect call.actions == runs[at].actions
     expect Set.of(call.asked).size == call.asked.size
   }
 }
@@ -46,7 +40,7 @@ test "tangled conditions run the first transition that's enabled, and ask their 
 
   var text = "chart c \{ state A \{\n"
   for at, condition in conditions { text += "on e [{condition.text()}] / p{at % 3}\n" }
-  running = device.load(generated(text + "} }"), "c")
+  running = device.load(code_of(text + "} }"), "c")
   for answers in formula.all_answers(guards) {
     call = running.call("on_e", 0, answers)
     first = conditions.find_where(condition => condition.holds(answers))
@@ -59,7 +53,7 @@ test "tangled conditions run the first transition that's enabled, and ask their 
 
 // The statements of a chart with one state and one event.
 fn body(transitions: Str) -> Text {
-  lines = generated("chart c \{ state A \{ {transitions} } }").lines().map(line => "{line.trim()}")
+  lines = code_of("chart c \{ state A \{ {transitions} } }").lines().map(line => "{line.trim()}")
   first = lines.find("case 0:") else return ""
   lines[first + 1..lines.size - 2].join(" ").replace("c_if_", "").replace("c_do_", "")
 }
@@ -102,7 +96,7 @@ const c_nesting_limit = 127
 
 test "a long list of checks that each refuse an event isn't nested once for each" {
   checks = List.filled_by(200, n => "on start [not ok{n}] / refuse{n}").join("\n")
-  expect nesting(generated("chart c \{ state A \{ {checks} } }")) <= c_nesting_limit
+  expect nesting(code_of("chart c \{ state A \{ {checks} } }")) <= c_nesting_limit
 }
 
 // How a guard is joined to the guards after it.
@@ -134,7 +128,7 @@ test "every kind of long chain of guards gives code that's right, and isn't too 
   backward = List.filled_by(links.size, at => "g{at}").reversed().join(" and ")
   var text = "chart c \{ state A \{\n" + each("", "on other [{backward}]\n")
   for at, condition in conditions { text += "on e [{condition.text()}] / p{at}\n" }
-  code = generated(text + "} }")
+  code = code_of(text + "} }")
   expect nesting(code) <= c_nesting_limit
 
   // These answers leave the result to `last`. Changing one stops the chain at that guard.
@@ -169,7 +163,7 @@ fn declared_type(sizes: [Size]) -> Text {
     text += "}\n"
   }
 
-  generated(text + "} }").lines().filter_map(line => line.strip_suffix(" c_state;")).join(" ")
+  code_of(text + "} }").lines().filter_map(line => line.strip_suffix(" c_state;")).join(" ")
 }
 
 // A type that's too small would wrap, and send the device to the wrong state.

@@ -1,75 +1,37 @@
-import random
-import ./device
 import ./model
 import ./random_charts
-import ./rows
-
-const separators = ascii_set(". ")
-
-// Reads the table at the top of the code: each combination's number, by its row.
-fn read_table(output: Str, chart_text: Str) -> Map<Text, Int> {
-  chart_lines = chart_text.lines()
-  var numbers = Map<Text, Int>()
-  for row in output.lines()[3..] {
-    if row.is_empty() { break }
-
-    (number, some(rest)) = row.trim_prefix("//").trim().cut(' ') else panic("a bad row")
-    for member in rest.trim_suffix(")").split(')') {
-      (path, some(line)) = member.cut_text(" (") else panic("no line")
-      name = path.split_in(separators).last() else panic("no name")
-      heading = chart_lines[(line.to_int() else panic("a bad line")) - 1]
-      expect heading == "state {name} \{"
-        or (heading == "parallel {name} \{" and path.contains("remembers"))
-    }
-
-    names = rows.without_lines(rest.trim())
-    expect not numbers.has(names)
-    numbers[names] = number.to_int() else panic("a bad number")
-  }
-
-  numbers
-}
+import ./trial
 
 test "from every row of the table, the code acts as the model and ends at the right row" (
   seed: u32,
 ) {
   expected = random_charts.loud_or_quiet(seed, has_history: each(false, true))
-  text = expected.text()
-  output = generate(text, :code_and_table).text
-  numbers = read_table(output, text)
+  tried = trial.of(expected.text())
   reachable = expected.reachable()
-  expect numbers.keys().sorted() == reachable.keys().sorted()
+  expect tried.numbers.keys().sorted() == reachable.keys().sorted()
+  expect tried.start().state == tried.numbers[expected.row(expected.start())]
 
-  running = device.load(output, "S0")
-  expect running.call("start", -1, []).state == numbers[expected.row(expected.start())]
-  for event in model.events.filter(event => text.contains("on {event}")) {
-    for names, before in reachable {
-      for answers in model.all_answers() {
-        run = expected.react(before, event, answers)
-        call = running.call("on_{event}", numbers[names], answers)
-        expect call.actions == run.actions
-        expect call.state == numbers[expected.row(run)]
-      }
+  for input in tried.all_inputs() {
+    for row, before in reachable {
+      run = expected.react(before, input.event, input.answers)
+      call = tried.send(tried.numbers[row], input)
+      expect call.actions == run.actions
+      expect call.state == tried.numbers[expected.row(run)]
     }
   }
 }
 
 // This doesn't ask the model what should happen, so it holds even if the two share a mistake.
 test "the chart's own entry actions run only at the start, and its exit actions never" (seed: u32) {
-  text = random_charts.loud_or_quiet(seed, has_history: each(false, true))
-    .text()
-    .replace("chart S0 \{", "chart S0 \{ entry boot; exit halt")
-  output = generate(text, :code_and_table).text
-  running = device.load(output, "S0")
-  started = running.call("start", -1, []).actions
+  text = random_charts.loud_or_quiet(seed, has_history: each(false, true)).text()
+  tried = trial.of(text.replace("chart S0 \{", "chart S0 \{ entry boot; exit halt"))
+  started = tried.start().actions
   expect started.count(action => action == "boot") == 1 and not started.has("halt")
 
-  for event in model.events.filter(event => text.contains("on {event}")) {
-    for _, state in read_table(output, text) {
-      for answers in model.all_answers() {
-        actions = running.call("on_{event}", state, answers).actions
-        expect not actions.has("boot") and not actions.has("halt")
-      }
+  for input in tried.all_inputs() {
+    for _, state in tried.numbers {
+      actions = tried.send(state, input).actions
+      expect not actions.has("boot") and not actions.has("halt")
     }
   }
 }
@@ -96,18 +58,12 @@ fn follow(shape: model.Model, edit active: Set<Int>, actions: [Text]) {
 // This too uses only the chart's shape, and none of the model's rules for a transition.
 test "entries and exits pair up, and leave on just the states that the table names" (seed: u32) {
   shape = random_charts.loud(seed, has_history: each(false, true))
-  text = shape.text()
-  output = generate(text, :code_and_table).text
-  (running, numbers) = (device.load(output, "S0"), read_table(output, text))
-  events = model.events.filter(event => text.contains("on {event}"))
-  var rng = random.new(seed), active = Set<Int>(), call = running.call("start", -1, [])
-  for _ in 0..100 {
+  tried = trial.of(shape.text())
+  var active = Set<Int>()
+  for call in tried.calls(tried.random_inputs(seed, 100)) {
     follow(shape, edit active, call.actions)
     innermost = shape.innermost(active)
-    expect numbers.any((row, number) => row.cut(';').0 == innermost and number == call.state)
-
-    answers = model.guards.filter(_ => rng.below(2) == 0)
-    call = running.call("on_{events[rng.below(events.size)]}", call.state, answers)
+    expect tried.numbers.any((row, number) => row.cut(';').0 == innermost and number == call.state)
   }
 }
 
@@ -116,34 +72,27 @@ test "after any series of events, the state's number is that of the row with wha
   seed: u32,
 ) {
   expected = random_charts.loud_or_quiet(seed, has_history: true)
-  text = expected.text()
-  output = generate(text, :code_and_table).text
-  (running, numbers) = (device.load(output, "S0"), read_table(output, text))
-  events = model.events.filter(event => text.contains("on {event}"))
-  var rng = random.new(seed), run = expected.start(), call = running.call("start", -1, [])
-  for _ in 0..300 {
-    expect call.actions == run.actions and numbers.get(expected.row(run)) == call.state
-
-    event = events[rng.below(events.size)]
-    answers = model.guards.filter(_ => rng.below(2) == 0)
-    call = running.call("on_{event}", call.state, answers)
-    run = expected.react(run, event, answers)
+  tried = trial.of(expected.text())
+  inputs = tried.random_inputs(seed, 300)
+  runs = expected.runs(inputs)
+  for at, call in tried.calls(inputs) {
+    expect call.actions == runs[at].actions
+    expect tried.numbers.get(expected.row(runs[at])) == call.state
   }
 }
 
 test "a tag is true at just the numbers of the rows in which an active state has it" (seed: u32) {
   untagged = random_charts.loud_or_quiet(seed, has_history: each(false, true))
   expected = random_charts.with_tags(untagged, seed)
-  text = expected.text()
-  output = generate(text, :code_and_table).text
-  (running, numbers) = (device.load(output, "S0"), read_table(output, text))
-  tags = model.tags.filter(tag => text.contains("tag {tag}"))
+  tried = trial.of(expected.text())
   for row, run in expected.reachable() {
-    expect tags.filter(tag => running.is_true(tag, numbers[row])) == expected.true_tags(run)
+    expect tried.true_tags(tried.numbers[row]) == expected.true_tags(run)
   }
 
   // The table by itself has the same numbers.
-  for row in generate(text, :table_only).text.lines() { expect output.contains("// {row}\n") }
+  for row in generate(expected.text(), :table_only).text.lines() {
+    expect tried.code.contains("// {row}\n")
+  }
 }
 
 // The actions are compared with those of the generator's own code for the chart without its tags.
@@ -152,22 +101,12 @@ test "tags change no action, and are right after the start and after any series 
 ) {
   untagged = random_charts.loud_or_quiet(seed, has_history: each(false, true))
   expected = random_charts.with_tags(untagged, seed)
-  text = expected.text()
-  plain = device.load(generate(untagged.text(), :code_and_table).text, "S0")
-  running = device.load(generate(text, :code_and_table).text, "S0")
-  events = model.events.filter(event => text.contains("on {event}"))
-  tags = model.tags.filter(tag => text.contains("tag {tag}"))
-  var rng = random.new(seed), run = expected.start()
-  var call = running.call("start", -1, []), plain_call = plain.call("start", -1, [])
-  for _ in 0..100 {
-    expect call.actions == plain_call.actions
-    expect tags.filter(tag => running.is_true(tag, call.state)) == expected.true_tags(run)
-
-    event = events[rng.below(events.size)]
-    answers = model.guards.filter(_ => rng.below(2) == 0)
-    call = running.call("on_{event}", call.state, answers)
-    plain_call = plain.call("on_{event}", plain_call.state, answers)
-    run = expected.react(run, event, answers)
+  tried = trial.of(expected.text())
+  inputs = tried.random_inputs(seed, 100)
+  (plain_calls, runs) = (trial.of(untagged.text()).calls(inputs), expected.runs(inputs))
+  for at, call in tried.calls(inputs) {
+    expect call.actions == plain_calls[at].actions
+    expect tried.true_tags(call.state) == expected.true_tags(runs[at])
   }
 }
 

@@ -216,6 +216,15 @@ pub fn Model.react(self, before: Run, event: Str, answers: Answers) -> Run {
   run
 }
 
+pub data Input { event: Text, answers: Answers }
+
+// The run at the start, and then after each input in turn.
+pub fn Model.runs(self, inputs: [Input]) -> List<Run> {
+  var runs: List<Run> = [@start()]
+  for at, input in inputs { runs.push(@react(runs[at], input.event, input.answers)) }
+  runs
+}
+
 // Every reachable combination, by its row. The first is the start.
 pub fn Model.reachable(self) -> Map<Text, Run> {
   var found = Map<Text, Run>(), pending: List<Run> = [@start()]
