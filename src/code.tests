@@ -4,6 +4,7 @@ import ./formula { Answers, Formula }
 import ./generate
 import ./model
 import ./random_charts
+import ./texts { numbered }
 import ./trial
 
 fn code_of(chart_text: Str) -> Text { generate.generate(chart_text, :code_and_table).text }
@@ -67,7 +68,7 @@ expect body("on e [a and b or c] / p")
   == `if (a() && b()) { goto case_0_1; } if (!c()) { return; } case_0_1: p(); return;`
 
 test "the code grows in step with a long list of guarded transitions" {
-  transitions = List.filled_by(50, n => "on e [a{n} and b{n}] / p{n}").join(";")
+  transitions = numbered(50, "on e [a# and b#] / p#", ";")
   expect body(transitions).count("if (") == 50
   expect body(transitions).count("()") == 150
 }
@@ -95,7 +96,7 @@ fn nesting(code: Str) -> Int {
 const c_nesting_limit = 127
 
 test "a long list of checks that each refuse an event isn't nested once for each" {
-  checks = List.filled_by(200, n => "on start [not ok{n}] / refuse{n}").join("\n")
+  checks = numbered(200, "on start [not ok#] / refuse#")
   expect nesting(code_of("chart c \{ state A \{ {checks} } }")) <= c_nesting_limit
 }
 

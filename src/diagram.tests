@@ -1,3 +1,15 @@
+// Walks down a diagram to its result, for any test. It's separate from `result_at`, which the
+// claims use, so that a slip there can't hide in the tests too.
+pub fn follow<T: Key + Copy>(nodes: [Node<T>], top: Size, answer_of: fn(Size) -> Bool) -> T {
+  var at = top
+  loop {
+    match nodes[at] {
+      :leaf(value) => return value
+      :test(test) => at = if answer_of(test.guard) { test.yes } else { test.no }
+    }
+  }
+}
+
 // Bit n of `answers` is what guard n says.
 fn is_true(answers: Int, guard: Size) -> Bool { ((answers >> guard) & 1) == 1 }
 
@@ -26,15 +38,7 @@ fn Formula.holds(self, answers: Int) -> Bool {
 }
 
 fn results(store: Diagrams<Int>, diagram: Size) -> List<Int> {
-  List.filled_by(8, answers => {
-    var at = diagram
-    loop {
-      match store.nodes[at] {
-        :leaf(value) => return value
-        :test(test) => at = if is_true(answers, test.guard) { test.yes } else { test.no }
-      }
-    }
-  })
+  List.filled_by(8, answers => follow(store.nodes, diagram, guard => is_true(answers, guard)))
 }
 
 // Gives the position of the first formula that holds, or -1.

@@ -3,20 +3,15 @@ import ./model
 import ./parse
 import ./random_charts
 import ./rows
+import ./texts { numbered }
 
-fn outcome_of(flat: Machine, source: Chart, top: Size, answers: formula.Answers) -> Outcome {
-  match flat.diagrams.nodes[top] {
-    :leaf(outcome) => outcome
-    :test(test) => {
-      branch = if answers.has(source.guards[test.guard]) { test.yes } else { test.no }
-      outcome_of(flat, source, branch, answers)
-    }
-  }
+fn random_chart(seed: Int, has_history: Bool, has_twins: Bool) -> model.Model {
+  drawn = random_charts.loud_or_quiet(seed, has_history)
+  if has_twins { random_charts.with_twins(drawn, seed) } else { drawn }
 }
 
 test "every reachable combination is found once, and reacts as the model does" (seed: u32) {
-  drawn = random_charts.loud_or_quiet(seed, has_history: each(false, true))
-  expected = if each(false, true) { random_charts.with_twins(drawn, seed) } else { drawn }
+  expected = random_chart(seed, has_history: each(false, true), has_twins: each(false, true))
   reachable = expected.reachable()
   source = parse.parse(expected.text())
   Flattened { machine: flat, combinations, .. } = flatten(source)
@@ -29,7 +24,8 @@ test "every reachable combination is found once, and reacts as the model does" (
     for event, top in row {
       for answers in model.all_answers() {
         run = expected.react(reachable[names[state]], source.events[event], answers)
-        outcome = outcome_of(flat, source, top, answers)
+        outcome =
+          diagram.follow(flat.diagrams.nodes, top, guard => answers.has(source.guards[guard]))
         expect flat.sequences[outcome.sequence].map(action => source.actions[action]) == run.actions
         expect names[outcome.next] == expected.row(run)
       }
@@ -41,8 +37,7 @@ test "every reachable combination is found once, and reacts as the model does" (
 test "combinations are found breadth first, by event, and then by each guard's yes before its no" (
   seed: u32,
 ) {
-  drawn = random_charts.loud_or_quiet(seed, has_history: each(false, true))
-  expected = if each(false, true) { random_charts.with_twins(drawn, seed) } else { drawn }
+  expected = random_chart(seed, has_history: each(false, true), has_twins: each(false, true))
   source = parse.parse(expected.text())
   in_order = formula.all_answers(source.guards.reversed()).reversed()
   var runs: List<model.Run> = [expected.start()], found = Set.of([expected.row(runs[0])]), done = 0
@@ -61,16 +56,9 @@ test "combinations are found breadth first, by event, and then by each guard's y
   expect rows.of(source, flatten(source).combinations) == found.keys()
 }
 
-// Forty regions, where `#` in each one's transition stands for its number.
-fn regions_with(transition: Str) -> Flattened {
-  regions = List.filled_by(40, number => {
-    "state R{number} \{ state A \{ {transition.replace("#", "{number}")} }; state B }"
-  })
-
-  flatten(parse.parse("chart c \{ parallel P \{ {regions.join("\n")} }; state Failed }"))
-}
-
 test "many regions are cheap when few of their combinations can happen" {
-  expect regions_with("on tick [ready] -> B / act#").combinations.size == 2
-  expect regions_with("on tick [fault#] -> Failed / act#").combinations.size == 2
+  transition = each("on tick [ready] -> B / act#", "on tick [fault#] -> Failed / act#")
+  regions = numbered(40, "state R# \{ state A \{ {transition} }; state B }")
+  source = parse.parse("chart c \{ parallel P \{ {regions} }; state Failed }")
+  expect flatten(source).combinations.size == 2
 }

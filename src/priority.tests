@@ -25,17 +25,9 @@ fn stand_ins_for(enabled: Str) -> Text {
   source = parse.parse(regions)
   candidates = List.filled_by(source.transitions.size, number => Size(number))
   decision = decide(source.transitions, candidates).decision
-  var at = decision.top
-  loop {
-    match decision.nodes[at] {
-      :leaf(stand_ins) => return stand_ins.map(number => source.guards[number]).join(" ")
-      :test(test) => at = if enabled.words().has(source.guards[test.guard]) {
-        test.yes
-      } else {
-        test.no
-      }
-    }
-  }
+  stand_ins =
+    diagram.follow(decision.nodes, decision.top, guard => enabled.words().has(source.guards[guard]))
+  stand_ins.map(number => source.guards[number]).join(" ")
 }
 
 test "an inner state outranks every state around it" {

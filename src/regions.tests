@@ -6,18 +6,15 @@ import ./generate { Output }
 import ./model
 import ./parse
 import ./random_charts
+import ./texts { numbered }
 
-// A test measures the time in steps, so it's the same on any machine.
-fn generated(text: Str) -> Output {
+// Fails if it takes too much time or memory. A test measures the time in steps, so it's the same on
+// any machine.
+fn generate_cheaply(text: Str) -> Output {
   tasks.isolated(
     limits: tasks.Limits { cpu: :total(2s), memory: 300_000_000 },
     () => generate.generate(text, :code_and_table),
   )
-}
-
-// A copy of the text for each number, which `#` stands for.
-fn numbered(count: Int, text: Str, separator: Str = "\n") -> Text {
-  List.filled_by(count, number => text.replace("#", "{number}")).join(separator)
 }
 
 fn rack(condition: Str, ports: Str) -> Text {
@@ -29,13 +26,13 @@ test "32 ports that can each hold back the power give what one condition on thei
   busy = each("busy#", "busy# and linked#", "busy# or not idle#")
   held_back = rack("", numbered(32, "state Port# \{ on power [{busy}] }"))
   plain = rack("[not ({numbered(32, busy, " or ")})]", numbered(32, "state Port#"))
-  expect generated(held_back) == generated(plain)
+  expect generate_cheaply(held_back) == generate_cheaply(plain)
 }
 
 test "32 zones count just those that are open" {
   open = each("open#", "open# and not bypassed#")
   zones = numbered(32, "state Zone# \{ on poll [{open}] / count }")
-  output = generated("chart alarm \{ parallel Armed \{\n{zones}\n} }")
+  output = generate_cheaply("chart alarm \{ parallel Armed \{\n{zones}\n} }")
   expect output.warnings.is_empty()
 
   running = device.load(output.text, "alarm")
@@ -48,7 +45,7 @@ test "32 zones count just those that are open" {
 // Tries the code from the start, with anything from none to all of the guards true.
 fn expect_cheap_and_right(expected: model.Model) {
   text = expected.text()
-  running = device.load(generated(text).text, "S0")
+  running = device.load(generate_cheaply(text).text, "S0")
   guards = parse.parse(text).guards
   var rng = random.new(0)
   for tenths in 0..=10 {
@@ -66,10 +63,10 @@ test "192 cells that can each trip the pack give the code of one plain state" {
   also = each("", " and fitted#")
   cell = "on sample [high#{also}] -> Fault / log_high#; on sample [low#{also}] -> Fault / log_low#"
   fault = "state Fault \{ entry cut_off }"
-  cells = generated(
+  cells = generate_cheaply(
     "chart pack \{ parallel Run \{ {numbered(192, "state Cell# \{ {cell} }")} }; {fault} }"
   )
-  plain = generated("chart pack \{ state Run \{ {numbered(192, cell)} }; {fault} }")
+  plain = generate_cheaply("chart pack \{ state Run \{ {numbered(192, cell)} }; {fault} }")
   expect cells.text.cut_text("#include").1 == plain.text.cut_text("#include").1
   expect cells.warnings.is_empty()
 
