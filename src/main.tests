@@ -4,19 +4,15 @@ import server/scenarios {
   write_file,
 }
 
-const lamp = `
-  chart lamp {
-    state Off { on press [charged] -> On }
-    state On {
-      entry light; exit darken
-      on press -> Off
-      state Dim { on press [held] -> Bright }
-      state Bright { entry boost; exit relax }
-    }
-  }
-  `
+// Each NAME.chart has its code beside it, in NAME.expected.
+const charts = embed "command/charts/"
 
-const lamp_code: [u8] = embed "../test/lamp.expected"
+fn embedded(file_name: Str) -> Text {
+  (_, bytes) = charts.first_where(file => file.0 == file_name) else panic("no file {file_name}")
+  bytes.utf8() else panic("it's text")
+}
+
+const lamp = embedded("nested_states.chart")
 
 fn with_tool(scene: fn()) {
   files = [("lamp", lamp), ("bad", "chart c \{\n  state A \{ on e -> B }\n}\n"), ("old.c", "old")]
@@ -25,7 +21,7 @@ fn with_tool(scene: fn()) {
 
 test "the code goes to standard output or to a file" with scenarios {
   with_tool(() => {
-    expected = lamp_code.utf8() else panic("it's text")
+    expected = embedded("nested_states.expected")
     expect run_command("lamp") == CommandResult { stdout: expected }
     expect run_command("-", input: lamp) == CommandResult { stdout: expected }
     expect run_command("lamp -o old.c") == CommandResult {}
@@ -41,86 +37,29 @@ test "--table writes just the table" with scenarios {
   })
 }
 
-fn expect_code(chart_text: Str, code: [u8]) {
+fn expect_code(name: Str, warnings: [Str] = []) {
   with_tool(() => {
-    expected = code.utf8() else panic("it's text")
-    expect run_command("-", input: chart_text) == CommandResult { stdout: expected }
+    expect run_command("-", input: embedded("{name}.chart")) == CommandResult {
+      stdout: embedded("{name}.expected"),
+      stderr: warnings.map(warning => "<stdin>:{warning}\n").join(""),
+    }
   })
 }
 
-const pump_code: [u8] = embed "../test/pump.expected"
-
 test "a transition on the chart runs neither its entry nor its exit actions" with scenarios {
-  text = `
-    chart pump {
-      entry init_hardware
-      exit power_down
-      state Idle { on go -> Running }
-      state Running { entry motor_on; exit motor_off }
-      state Fault { entry alarm }
-      on jam -> Fault / log_jam
-    }
-    `
-
-  expect_code(text, pump_code)
+  expect_code("chart_transition_runs_no_own_actions")
 }
-
-const fan_code: [u8] = embed "../test/fan.expected"
 
 test "a transition on the chart exits and enters the active top-level state again" with scenarios {
-  text = `
-    chart fan {
-      entry boot
-      exit halt
-      parallel On {
-        entry wake; exit sleep
-        state Motor {
-          state Slow { entry slow_in; exit slow_out }
-          state Fast { entry fast_in; exit fast_out }
-        }
-        state Lamp { entry lamp_in; exit lamp_out }
-      }
-      on boost [hot] -> Fast / note
-    }
-    `
-
-  expect_code(text, fan_code)
+  expect_code("chart_transition_reenters_top_state")
 }
-
-const oven_code: [u8] = embed "../test/oven.expected"
 
 test "a transition on the chart yields to an inner one, and may have no target" with scenarios {
-  text = `
-    chart oven {
-      entry boot
-      exit halt
-      state Bake { exit heat_off; on stop [busy] / refuse }
-      state Rest { entry vent }
-      on stop -> Rest
-      on ping / pong
-    }
-    `
-
-  expect_code(text, oven_code)
+  expect_code("chart_transition_yields_to_inner")
 }
 
-const radio_code: [u8] = embed "../test/radio.expected"
-
 test "a state's transition to its child exits that state, but the chart's doesn't" with scenarios {
-  text = `
-    chart radio {
-      entry boot
-      exit halt
-      state On {
-        entry wake; exit sleep
-        state Scan { entry seek }
-        on retune -> Scan
-      }
-      on reset -> On / clear
-    }
-    `
-
-  expect_code(text, radio_code)
+  expect_code("chart_transition_never_exits_chart")
 }
 
 test "a state that spells out the chart's transition is merged with one that doesn't"
@@ -201,70 +140,17 @@ test "deep history resumes the innermost state, but not on a transition inside" 
   ])
 }
 
-const deep_fan_code: [u8] = embed "../test/deep_fan.expected"
-
 test "deep history resumes every region, unless the target is in one of them" with scenarios {
-  text = `
-    chart fan {
-      parallel On {
-        history deep
-        on power -> Off
-        state Motor {
-          state Slow { entry slow; on speed -> Fast }
-          state Fast { entry fast }
-        }
-        state Lamp {
-          state Dark { entry dark; on light -> Lit }
-          state Lit { entry lit }
-        }
-      }
-      state Off { on power -> On; on night -> Slow }
-    }
-    `
-
-  expect_code(text, deep_fan_code)
+  expect_code("history_deep_resumes_every_region")
 }
-
-const washer_code: [u8] = embed "../test/washer.expected"
 
 test "a pause is resumed, and rows merge whatever they remember" with scenarios {
-  text = `
-    chart washer {
-      state Select { on start -> Run afresh }
-      state Run {
-        history
-        entry lock; exit unlock
-        on pause -> Paused
-        state Fill { entry open_valve; exit close_valve; on tick [full] -> Wash }
-        state Wash { entry drum_on; exit drum_off }
-      }
-      state Paused { on start -> Run; on cancel -> Select }
-    }
-    `
-
-  expect_code(text, washer_code)
+  expect_code("history_resumes_after_pause")
 }
-
-const menu_code: [u8] = embed "../test/menu.expected"
 
 test "a state that's exited and entered by one transition resumes, unless it's afresh"
     with scenarios {
-  text = `
-    chart menu {
-      state Open {
-        history
-        initial Sound
-        entry show; exit hide
-        on redraw -> Open / clear
-        on home -> Open afresh
-        on jump -> Clock
-        state Clock { entry clock_in; exit clock_out; on back -> Open }
-        state Sound { entry sound_in; exit sound_out }
-      }
-    }
-    `
-
-  expect_code(text, menu_code)
+  expect_code("history_on_reentry_or_afresh")
 }
 
 test "afresh makes every state inside the target forget, entered or not" with scenarios {
@@ -321,100 +207,26 @@ test "history, deep and afresh are still names" with scenarios {
   ])
 }
 
-const tagged_kettle_code: [u8] = embed "../test/tagged_kettle.expected"
-
 test "each tag gets a function, with a case for each state that has it" with scenarios {
-  text = `
-    chart kettle {
-      state Idle { on boil [has_water] -> Heating }
-      state Heating { tag busy, hot; entry heat_on; exit heat_off; on tick [boiling] -> Cooling }
-      state Cooling { tag hot; on tick [cool] -> Idle / chime }
-    }
-    `
-
-  expect_code(text, tagged_kettle_code)
+  expect_code("tag_functions")
 }
-
-const tagged_lamp_code: [u8] = embed "../test/tagged_lamp.expected"
 
 test "a tag is true if any region has it, and the functions come as the tags first appear"
     with scenarios {
-  text = `
-    chart lamp {
-      state Off { on press -> On }
-      parallel On {
-        on press -> Off
-        state Level {
-          state Dim { on turn -> Bright }
-          state Bright { tag hungry; entry boost; exit relax; on turn -> Dim }
-        }
-        state Radio {
-          state Quiet { on link -> Sending }
-          state Sending { tag sending, hungry; entry send; on sent -> Quiet / note }
-        }
-        tag awake
-      }
-    }
-    `
-
-  expect_code(text, tagged_lamp_code)
+  expect_code("tag_in_any_region")
 }
-
-const tagged_washer_code: [u8] = embed "../test/tagged_washer.expected"
 
 test "a state that's only remembered doesn't make its tags true" with scenarios {
-  text = `
-    chart washer {
-      state Run {
-        history
-        tag running
-        on pause -> Paused
-        state Fill { entry open_valve; on full -> Spin }
-        state Spin { tag spinning; entry drum_on }
-      }
-      state Paused { on start -> Run }
-    }
-    `
-
-  expect_code(text, tagged_washer_code)
+  expect_code("tag_of_remembered_state")
 }
-
-const tagged_pump_code: [u8] = embed "../test/tagged_pump.expected"
 
 test "the chart's own tag is always true, and that of a state that's never entered never is"
     with scenarios {
-  text = `
-    chart pump {
-      tag powered
-      state Rest { on go -> Work / motor_on }
-      state Work { on stop -> Rest / motor_off }
-      state Service { tag open }
-    }
-    `
-
-  with_tool(() => {
-    expect run_command("-", input: text) == CommandResult {
-      stdout: tagged_pump_code.utf8() else panic("it's text"),
-      stderr: "<stdin>:5: warning: `Service` is never entered\n",
-    }
-  })
+  expect_code("tag_always_or_never_true", warnings: ["5: warning: `Service` is never entered"])
 }
 
-const tagged_reader_code: [u8] = embed "../test/tagged_reader.expected"
-
 test "`tag` is still a name, and a tag may be repeated or share its name" with scenarios {
-  text = `
-    chart reader {
-      state Wait { on tag [tag] -> tag / tag }
-      state tag {
-        tag tag, seen
-        tag seen; tag Wait
-        on gone -> Wait
-      }
-    }
-    `
-
-  expect_code(text, tagged_reader_code)
+  expect_code("tag_as_a_name")
 }
 
 test "the table doesn't show tags" with scenarios {
