@@ -111,6 +111,24 @@ test "trouble with files has its own exit codes, and the chart is never overwrit
   })
 }
 
+test "a chart still gives its table after -o was refused for it" with scenarios {
+  text = `
+    chart door {
+      state Shut { on push -> Open / chime }
+      state Open { on pull -> Shut }
+    }
+    `
+
+  with_tool(() => {
+    write_file("door.chart", text)
+    expect run_command("door.chart -o ./door.chart")
+      == CommandResult { exit_code: 2, stderr: "flatchart: --out is the chart\n" }
+    expect read_file("door.chart") == text
+    expect run_command("door.chart --table")
+      == CommandResult { stdout: table_of(["    0  Shut (2)", "    1  Open (3)"]) }
+  })
+}
+
 test "a chart that comes from standard input isn't overwritten either" with scenarios {
   with_tool(() => {
     expect run_command("- -o lamp", input: lamp)

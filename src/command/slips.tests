@@ -27,6 +27,35 @@ test "a state whose braces were forgotten is refused" with scenarios {
   )
 }
 
+test "an item with only a `;` before it begins its line" with scenarios {
+  text = `
+    chart kettle {
+      state Idle { on boil -> Heating }
+      state Heating
+        ; entry heat_on
+    }
+    `
+
+  expect_refusal(
+    text,
+    "3:9: error: `Heating` is missing its braces, since line 4 is indented under it",
+  )
+}
+
+test "the rule for braces doesn't look past a closing brace" with scenarios {
+  text = `
+    chart lamp {
+      state On {
+        state Dim
+      }
+          on press -> Off
+      state Off { entry darken; on press -> On }
+    }
+    `
+
+  expect_rows(text, ["    0  On.Dim (3)", "    1  Off (6)"])
+}
+
 test "a comma that was left before `history` is refused" with scenarios {
   washer = `
     chart washer {
