@@ -39,5 +39,5 @@
   no states inside is found, and then where `initial` is looked up. Targets are looked up after the
   whole chart has been read.
 - Warnings don't change the exit code.
-- To `--out`, a file with just the chart's bytes counts as the chart, since that's all that a pipe
+- To `-o`, a file with just the chart's bytes counts as the chart, since that's all that a pipe
   can show.
