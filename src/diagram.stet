@@ -126,7 +126,6 @@ pub fn Diagrams.when(edit self, condition: Condition, yes: Size, no: Size) -> Si
     :all(parts) => {
       var rest = yes
       for at, part in reverse parts {
-        invariant extends(@nodes, old @nodes) and rest < @nodes.size
         invariant every answers: Answers {
           result_at(@nodes, rest, answers) == result_at(
             old @nodes,
@@ -143,7 +142,6 @@ pub fn Diagrams.when(edit self, condition: Condition, yes: Size, no: Size) -> Si
     :one(parts) => {
       var rest = no
       for at, part in reverse parts {
-        invariant extends(@nodes, old @nodes) and rest < @nodes.size
         invariant every answers: Answers {
           result_at(@nodes, rest, answers) == result_at(
             old @nodes,
@@ -346,6 +344,8 @@ fn Diagrams.add_copies<T: Key + Copy + Owned, U: Key + Copy>(
   for at, node in from {
     invariant extends(@nodes, old @nodes) and copies.size == at
     invariant every original, copied in copies { starts_no_earlier(@nodes, copied, from, original) }
+
+    // A test's branches come before it, so their copies are already right.
     invariant every original, copied in copies {
       every answers: Answers {
         result_at(@nodes, copied, answers) == results[leaf_at(from, original, answers)]
