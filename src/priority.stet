@@ -1,6 +1,6 @@
 // Decides which of an event's transitions are taken, for all answers of the guards at once.
 //
-// `taken` always means the transitions that the chart's rules choose. A decision doesn't list
+// Here `taken` means the transitions that the chart's rules choose. A decision doesn't list
 // those, but `stand_ins` for them, which have the same effect.
 part proofs/priority
 

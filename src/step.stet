@@ -1,5 +1,8 @@
 // What taking some transitions does to a combination of states: which states exit and enter, and
 // in what order the actions run.
+//
+// Here `taken` is any list of transitions that make one step, however they were chosen. The search
+// passes a decision's stand-ins, and proofs/flatten.stet shows that the real ones give the same.
 part resuming, proofs/entering, proofs/routes, proofs/legal, proofs/resuming
 
 import ./chart {
